@@ -1,0 +1,92 @@
+// Weekly opening hours, on the wall clock. Holidays and offsets are left to the calendar.
+import ./times { LocalTime }
+
+pub const minutes_per_day = 1440
+const minutes_per_week = 7 * minutes_per_day
+
+// 1970 began on a Thursday.
+const minutes_from_monday_to_1970 = 3 * minutes_per_day
+
+// Minutes since the midnight at which Monday begins.
+pub type MinuteOfWeek = Int where 0 <= it < minutes_per_week
+pub type ShiftLength = Int where 1 <= it <= minutes_per_day
+
+// A shift may run past midnight, and from Sunday into Monday.
+pub data Shift { start: MinuteOfWeek, minutes: ShiftLength }
+
+fn Shift.covers(self, minute: MinuteOfWeek) -> Bool {
+  claim result == ((minute - @start).floor_mod(minutes_per_week) < @minutes)
+
+  @start <= minute < @start + @minutes or minute + minutes_per_week < @start + @minutes
+}
+
+type MinuteCount = Int where 0 <= it <= minutes_per_week
+
+// For each minute, `open_before` has the number of open minutes earlier in the week, so that any
+// span is measured in constant time. Its last item is the week's total.
+pub type Week { pub readonly shifts: List<Shift>, open_before: List<MinuteCount> }
+  where open_before.size == minutes_per_week + 1
+  claim @open_before[0] == 0
+  claim every minute in 0..minutes_per_week {
+    @open_before[minute + 1] == @open_before[minute] + Int(is_covered(@shifts, minute))
+  }
+
+spec fn is_covered(shifts: [Shift], minute: Int) -> Bool {
+  shifts.any(shift => (minute - shift.start).floor_mod(minutes_per_week) < shift.minutes)
+}
+
+pub spec fn Week.is_open(self, second: Int) -> Bool {
+  minute = second.floor_div(60) + minutes_from_monday_to_1970
+  is_covered(@shifts, minute.floor_mod(minutes_per_week))
+}
+
+pub fn Week.new(take shifts: List<Shift>) -> Week {
+  claim result.shifts == old shifts
+
+  var open_before: List<MinuteCount> = [0]
+  for minute in 0..minutes_per_week {
+    invariant open_before.size == minute + 1 and open_before[0] == 0
+    invariant every earlier in 0..minute {
+      open_before[earlier + 1] == open_before[earlier] + Int(is_covered(shifts, earlier))
+    }
+
+    open_before.push(open_before[minute] + Int(shifts.any(shift => shift.covers(minute))))
+  }
+
+  Week { shifts, open_before }
+}
+
+// Counts the open seconds in `from..to`.
+pub fn Week.open_seconds(self, from: LocalTime, to: LocalTime) -> Int {
+  require from <= to
+  claim result == range_list(from, to).count(second => @is_open(second))
+
+  proof readings_differ_by_open_seconds(self, from, to)
+  @reading(to) - @reading(from)
+}
+
+// Reads a clock that only runs during opening hours, and showed 0 on the Monday before 1970.
+fn Week.reading(self, second: LocalTime) -> Int {
+  minutes = second.floor_div(60) + minutes_from_monday_to_1970
+  minute = minutes.floor_mod(minutes_per_week)
+  in_whole_weeks = minutes.floor_div(minutes_per_week) * @open_before[minutes_per_week]
+  is_open = @open_before[minute + 1] > @open_before[minute]
+  (in_whole_weeks + @open_before[minute]) * 60 + if is_open { second.floor_mod(60) } else { 0 }
+}
+
+proof fn reading_ticks_when_open(week: Week, second: LocalTime, next: LocalTime) {
+  require next == second + 1
+  claim week.reading(next) == week.reading(second) + Int(week.is_open(second))
+}
+
+proof fn readings_differ_by_open_seconds(week: Week, from: LocalTime, to: LocalTime) {
+  require from <= to
+  decreases to - from
+  claim week.reading(to) - week.reading(from)
+    == range_list(from, to).count(second => week.is_open(second))
+
+  if from < to {
+    readings_differ_by_open_seconds(week, from, to - 1)
+    reading_ticks_when_open(week, to - 1, to)
+  }
+}
