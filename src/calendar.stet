@@ -95,6 +95,48 @@ pub fn Calendar.open_seconds(self, from: Instant, to: Instant) -> Seconds {
   total
 }
 
+// Returns the first moment by which `length` working seconds have passed since `from`, or none if
+// that's after the year 9999.
+pub fn Calendar.moment_after(self, from: Instant, length: Seconds) -> Instant? {
+  claim match result {
+    some(end) => from <= end
+      and @open_count(from, end) == length
+      and (end == from or @open_count(from, end - 1) < length)
+    none => @open_count(from, last_instant) < length
+  }
+
+  claim terminates
+
+  if length == 0 { return from }
+  var start = from, left = length
+  while start < last_instant {
+    invariant from <= start and left > 0 and left == length - @open_count(from, start)
+    decreases last_instant - start
+
+    stretch = @stretch_from(start)
+    shift = 60 * stretch.offset
+    proof stretch_count(self, start, stretch.end, shift, stretch.is_holiday)
+    proof counts_add_up(self, from, start, stretch.end)
+    if not stretch.is_holiday {
+      available = @week.open_seconds(start + shift, stretch.end + shift)
+      if left <= available {
+        end = @week.moment_after(start + shift, stretch.end + shift, left) - shift
+        proof stretch_count(self, start, end, shift, false)
+        proof stretch_count(self, start, end - 1, shift, false)
+        proof counts_add_up(self, from, start, end)
+        proof counts_add_up(self, from, start, end - 1)
+        return end
+      }
+
+      left -= available
+    }
+
+    start = stretch.end
+  }
+
+  none
+}
+
 proof fn stretch_count(calendar: Calendar, from: Int, to: Int, shift: Int, is_holiday: Bool) {
   require every second in from..to {
     calendar.is_open(second) == (not is_holiday and calendar.week.is_open(second + shift))
@@ -102,11 +144,7 @@ proof fn stretch_count(calendar: Calendar, from: Int, to: Int, shift: Int, is_ho
 
   decreases to - from
   claim calendar.open_count(from, to)
-    == if is_holiday {
-      0
-    } else {
-      range_list(from + shift, to + shift).count(local => calendar.week.is_open(local))
-    }
+    == if is_holiday { 0 } else { calendar.week.open_count(from + shift, to + shift) }
 
   if from < to { stretch_count(calendar, from, to - 1, shift, is_holiday) }
 }

@@ -30,3 +30,23 @@ test "all ten thousand years can be counted" {
   // That's 521,775 weeks, less one holiday.
   expect tokyo().open_seconds(times.first_instant, last_instant) == (521_775 * 5 - 1) * 8 * hour
 }
+
+test "hours that run out at closing time don't wait for the next opening" {
+  friday = utc("2027-01-08 09:00")
+  expect london().moment_after(friday, 8 * hour) == utc("2027-01-08 17:00:00")
+  expect london().moment_after(friday, 8 * hour + 1) == utc("2027-01-11 09:00:01")
+}
+
+test "the remainder waits out Easter, and follows the new offset" {
+  expect london().moment_after(utc("2027-03-25 16:00"), 2 * hour) == utc("2027-03-30 09:00")
+}
+
+test "no time at all has passed at once, even on a Sunday" {
+  expect london().moment_after(utc("2027-01-03 12:00"), 0) == utc("2027-01-03 12:00")
+}
+
+test "there's no moment after the year 9999" {
+  expect london().moment_after(utc("9999-12-31 16:00"), hour) == utc("9999-12-31 17:00")
+  expect london().moment_after(utc("9999-12-31 16:00"), hour + 1) is none
+  expect london().moment_after(0, Int.max_value()) is none
+}

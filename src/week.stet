@@ -40,6 +40,10 @@ pub spec fn Week.is_open(self, second: Int) -> Bool {
   is_covered(@shifts, minute.floor_mod(minutes_per_week))
 }
 
+pub spec fn Week.open_count(self, from: Int, to: Int) -> Int {
+  range_list(from, to).count(second => @is_open(second))
+}
+
 pub fn Week.new(take shifts: List<Shift>) -> Week {
   claim result.shifts == old shifts
 
@@ -59,10 +63,21 @@ pub fn Week.new(take shifts: List<Shift>) -> Week {
 // Counts the open seconds in `from..to`.
 pub fn Week.open_seconds(self, from: LocalTime, to: LocalTime) -> Int {
   require from <= to
-  claim result == range_list(from, to).count(second => @is_open(second))
+  claim result == @open_count(from, to)
 
   proof readings_differ_by_open_seconds(self, from, to)
   @reading(to) - @reading(from)
+}
+
+// Returns the first moment by which `length` open seconds have passed, given that they have by
+// `to`.
+pub fn Week.moment_after(self, from: LocalTime, to: LocalTime, length: Int) -> LocalTime {
+  require from <= to
+  proved require 0 < length <= @open_count(from, to)
+  claim from < result <= to
+  claim @open_count(from, result) == length and @open_count(from, result - 1) < length
+
+  from + (to - from).partition_point(passed => @open_seconds(from, from + passed) < length)
 }
 
 // Reads a clock that only runs during opening hours, and showed 0 on the Monday before 1970.
@@ -82,8 +97,7 @@ proof fn reading_ticks_when_open(week: Week, second: LocalTime, next: LocalTime)
 proof fn readings_differ_by_open_seconds(week: Week, from: LocalTime, to: LocalTime) {
   require from <= to
   decreases to - from
-  claim week.reading(to) - week.reading(from)
-    == range_list(from, to).count(second => week.is_open(second))
+  claim week.reading(to) - week.reading(from) == week.open_count(from, to)
 
   if from < to {
     readings_differ_by_open_seconds(week, from, to - 1)
