@@ -1,0 +1,85 @@
+// A ticket's history, and where its events leave it.
+import ./calendar { Calendar }
+import ./times { Instant, Seconds }
+
+// A hold and its release name the same reason.
+pub type Change = hold(Text) | release(Text) | move(Frozen<Calendar>) | resolve | reopen
+
+pub data Event { at: Instant, change: Change }
+
+pub data Ticket {
+  id: Text,
+  opened: Instant,
+  first_calendar: Frozen<Calendar>,
+  allowance: Seconds,
+  events: List<Event>,
+}
+  where every event in events { opened <= event.at },
+    every later in 1..events.size { events[later - 1].at <= events[later].at }
+
+// These say what a history means, one second at a time. The claims are stated in their terms.
+
+pub spec fn is_held_for(events: [Event], reason: Text) -> Bool {
+  last = events.last() else return false
+  match last.change {
+    :hold(held) if held == reason => true
+    :release(released) if released == reason => false
+    else => is_held_for(events[..events.size - 1], reason)
+  }
+}
+
+pub spec fn is_resolved_after(events: [Event]) -> Bool {
+  last = events.last() else return false
+  match last.change {
+    :resolve => true
+    :reopen => false
+    else => is_resolved_after(events[..events.size - 1])
+  }
+}
+
+pub spec fn calendar_after(first: Frozen<Calendar>, events: [Event]) -> Frozen<Calendar> {
+  last = events.last() else return first
+  if last.change is :move(to) { to } else { calendar_after(first, events[..events.size - 1]) }
+}
+
+pub spec fn is_stopped_after(events: [Event]) -> Bool {
+  is_resolved_after(events) or any reason: Text { is_held_for(events, reason) }
+}
+
+pub spec fn Ticket.events_by(self, second: Int) -> [Event] {
+  @events.filter(event => event.at <= second)
+}
+
+pub spec fn Ticket.counts(self, second: Int) -> Bool {
+  past = @events_by(second)
+  not is_stopped_after(past) and calendar_after(@first_calendar, past).is_open(second)
+}
+
+pub spec fn Ticket.used_by(self, moment: Int) -> Int {
+  range_list(@opened, moment).count(second => @counts(second))
+}
+
+// Where a ticket stands between two events.
+pub data Standing {
+  calendar: Frozen<Calendar>,
+  holds: Set<Text> = Set(),
+  is_resolved: Bool = false,
+}
+
+pub spec fn Standing.follows(self, first: Frozen<Calendar>, events: [Event]) -> Bool {
+  @calendar == calendar_after(first, events)
+    and @is_resolved == is_resolved_after(events)
+    and every reason: Text { @holds.has(reason) == is_held_for(events, reason) }
+}
+
+pub fn Standing.is_stopped(self) -> Bool { @is_resolved or not @holds.is_empty() }
+
+pub fn Standing.apply(edit self, change: Change) {
+  match change {
+    :hold(reason) => _ = @holds.add(reason)
+    :release(reason) => _ = @holds.swap_remove(reason)
+    :move(calendar) => @calendar = calendar
+    :resolve => @is_resolved = true
+    :reopen => @is_resolved = false
+  }
+}
