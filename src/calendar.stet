@@ -32,6 +32,13 @@ pub spec fn Calendar.open_count(self, from: Int, to: Int) -> Int {
   range_list(from, to).count(second => @is_open(second))
 }
 
+// Whether `end` is the first moment by which `length` working seconds have passed since `from`.
+pub spec fn Calendar.runs_out_at(self, from: Int, length: Int, end: Int) -> Bool {
+  from <= end
+    and @open_count(from, end) == length
+    and (end == from or @open_count(from, end - 1) < length)
+}
+
 // Returns the offset at `start`, and the moment up to which it lasts.
 fn Calendar.offset_span(self, start: Instant) -> (time.Offset, Instant) {
   claim start < result.1 or result.1 == last_instant
@@ -99,9 +106,7 @@ pub fn Calendar.open_seconds(self, from: Instant, to: Instant) -> Seconds {
 // that's after the year 9999.
 pub fn Calendar.moment_after(self, from: Instant, length: Seconds) -> Instant? {
   claim match result {
-    some(end) => from <= end
-      and @open_count(from, end) == length
-      and (end == from or @open_count(from, end - 1) < length)
+    some(end) => @runs_out_at(from, length, end)
     none => @open_count(from, last_instant) < length
   }
 

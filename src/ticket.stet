@@ -59,6 +59,13 @@ pub spec fn Ticket.used_by(self, moment: Int) -> Int {
   range_list(@opened, moment).count(second => @counts(second))
 }
 
+// Whether this is the first moment by which the whole allowance has been used.
+pub spec fn Ticket.runs_out_at(self, moment: Int) -> Bool {
+  @opened <= moment
+    and @used_by(moment) == @allowance
+    and (moment == @opened or @used_by(moment - 1) < @allowance)
+}
+
 // Where a ticket stands between two events.
 pub data Standing {
   calendar: Frozen<Calendar>,

@@ -1,41 +1,157 @@
-// Replays a ticket's history, to find the time that it has used by some moment.
+// Replays a ticket's history, to find the time that it has used by some moment, and its deadline.
 import ./calendar
-import ./ticket { Event, Standing, Ticket, calendar_after, is_stopped_after }
-import ./times { Instant, Seconds }
+import ./ticket { Event, Standing, Ticket, is_stopped_after }
+import ./times { Instant, Seconds, last_instant }
 
-pub data Reading { standing: Standing, used: Seconds }
+pub type Deadline =
+  | reached(Instant)
+  | ahead(Instant)       // if nothing more happens to the ticket
+  | if_resumed(Instant)  // if every hold were to end now
+  | after_year_9999
+  | met  // The ticket was resolved with time to spare.
+
+pub data Reading {
+  standing: Standing,
+  used: Seconds,
+  left: Int,  // This is negative once the ticket is late.
+  is_late: Bool,
+  deadline: Deadline,
+}
 
 // Reads the ticket's timer at `now`. Events at that very second have happened.
 pub fn read_timer(ticket: Ticket, now: Instant) -> Reading {
   require ticket.opened <= now
-  claim result.used == ticket.used_by(now)
+  claim result.standing.follows(ticket.first_calendar, ticket.events_by(now))
+  claim result.used == ticket.used_by(now) and result.used + result.left == ticket.allowance
+  claim result.is_late == (ticket.used_by(now) > ticket.allowance)
+  claim is_right_deadline(result, ticket, now)
+
+  // Nobody is charged for more time than has passed, or called late before the deadline shown.
+  claim result.used <= now - ticket.opened
+  claim if result.is_late { result.deadline is :reached(moment) and moment < now }
+
+  // A deadline that lies ahead comes true, unless something more happens to the ticket.
+  claim if result.deadline is :ahead(moment) and ticket.events.all(event => event.at <= now) {
+    now < moment and ticket.runs_out_at(moment)
+  }
+
+  timer = replay(ticket, now)
+  left = ticket.allowance - timer.used
+  deadline = timer.deadline(left, now)
+  if deadline is :ahead(moment) {
+    proof forecast_comes_true(ticket, timer.standing, now, moment)
+  }
+
+  Reading { standing: timer.standing, used: timer.used, left, is_late: left < 0, deadline }
+}
+
+spec fn is_right_deadline(reading: Reading, ticket: Ticket, now: Int) -> Bool {
+  Reading { standing, left, .. } = reading
+  is_waiting = left > 0 and not standing.is_resolved
+  match reading.deadline {
+    :reached(moment) => left <= 0 and moment <= now and ticket.runs_out_at(moment)
+    :ahead(moment) =>
+      is_waiting and standing.holds.is_empty() and standing.calendar.runs_out_at(now, left, moment)
+    :if_resumed(moment) => is_waiting
+      and not standing.holds.is_empty()
+      and standing.calendar.runs_out_at(now, left, moment)
+    :after_year_9999 => is_waiting and standing.calendar.open_count(now, last_instant) < left
+    :met => left > 0 and standing.is_resolved
+  }
+}
+
+type Timer { standing: Standing, used: Seconds, ran_out: Instant? }
+
+spec fn Timer.is_right_at(self, ticket: Ticket, now: Int) -> Bool {
+  @used == ticket.used_by(now) and match @ran_out {
+    some(moment) => @used >= ticket.allowance and moment <= now and ticket.runs_out_at(moment)
+    none => @used < ticket.allowance
+  }
+}
+
+fn replay(ticket: Ticket, now: Instant) -> Timer {
+  require ticket.opened <= now
+  claim result.is_right_at(ticket, now)
   claim result.standing.follows(ticket.first_calendar, ticket.events_by(now))
 
-  var reading = Reading { standing: Standing { calendar: ticket.first_calendar }, used: 0 }
   var since = ticket.opened
+  var timer = Timer {
+    standing: Standing { calendar: ticket.first_calendar },
+    used: 0,
+    ran_out: if ticket.allowance == 0 { since } else { none },
+  }
+
   past = ticket.events.partition_point(event => event.at <= now)
   for index, event in ticket.events[..past] {
     invariant since == if index == 0 { ticket.opened } else { ticket.events[index - 1].at }
-    invariant reading.used == ticket.used_by(since)
-    invariant reading.standing.follows(ticket.first_calendar, ticket.events[..index])
+    invariant timer.is_right_at(ticket, since)
+    invariant timer.standing.follows(ticket.first_calendar, ticket.events[..index])
 
-    proof used_between_events(ticket, index, reading.standing, since, event.at)
-    reading.run(since, event.at)
-    reading.standing.apply(event.change)
+    timer.run(ticket, index, since, event.at)
+    timer.standing.apply(event.change)
     since = event.at
   }
 
-  proof used_between_events(ticket, past, reading.standing, since, now)
   proof events_by_is_prefix(ticket, past, now)
-  reading.run(since, now)
-  reading
+  timer.run(ticket, past, since, now)
+  timer
 }
 
-// Lets a span pass in which nothing happens to the ticket.
-fn Reading.run(edit self, from: Instant, to: Instant) {
+// Lets a span pass in which nothing happens to the ticket, after its first `count` events.
+fn Timer.run(edit self, ticket: Ticket, count: Size, from: Instant, to: Instant) {
   require from <= to
+  proved require ticket.opened <= from and is_between_events(ticket, count, from, to)
+  proved require @standing.follows(ticket.first_calendar, ticket.events[..count])
+  proved require @is_right_at(ticket, from)
+  claim @is_right_at(ticket, to) and identical(@standing, old @standing)
 
-  if not @standing.is_stopped() { @used += @standing.calendar.open_seconds(from, to) }
+  proof used_between_events(ticket, count, @standing, from, to)
+  if @standing.is_stopped() { return }
+  left = ticket.allowance - @used
+  @used += @standing.calendar.open_seconds(from, to)
+  if left > 0 and @used >= ticket.allowance {
+    moment = @standing.calendar.moment_after(from, left) else panic("that much time has passed")
+    if to < moment {
+      proof calendar.counts_add_up(@standing.calendar, from, to, moment - 1)
+    }
+
+    proof used_between_events(ticket, count, @standing, from, moment)
+    proof used_between_events(ticket, count, @standing, from, moment - 1)
+    @ran_out = moment
+  }
+}
+
+fn Timer.deadline(self, left: Int, now: Instant) -> Deadline {
+  if @ran_out is some(moment) { return :reached(moment) }
+  if @standing.is_resolved { return :met }
+  moment = @standing.calendar.moment_after(now, left) else return :after_year_9999
+  if @standing.holds.is_empty() { :ahead(moment) } else { :if_resumed(moment) }
+}
+
+// A move, or any other event, leaves alone the time that was used up to it.
+pub proof fn events_keep_time_used(before: Ticket, after: Ticket, event: Event, moment: Int) {
+  require after.opened == before.opened and after.first_calendar == before.first_calendar
+  require after.events == before.events + [event] and moment <= event.at
+  decreases moment - before.opened
+  claim after.used_by(moment) == before.used_by(moment)
+
+  if before.opened < moment {
+    events_keep_time_used(before, after, event, moment - 1)
+    prove after.events_by(moment - 1) == before.events_by(moment - 1)
+  }
+}
+
+proof fn forecast_comes_true(ticket: Ticket, standing: Standing, now: Int, moment: Int) {
+  require ticket.opened <= now < moment and not standing.is_stopped()
+  require standing.follows(ticket.first_calendar, ticket.events_by(now))
+  require standing.calendar.runs_out_at(now, ticket.allowance - ticket.used_by(now), moment)
+  claim if ticket.events.all(event => event.at <= now) { ticket.runs_out_at(moment) }
+
+  if ticket.events.all(event => event.at <= now) {
+    events_by_is_prefix(ticket, ticket.events.size, now)
+    used_between_events(ticket, ticket.events.size, standing, now, moment)
+    used_between_events(ticket, ticket.events.size, standing, now, moment - 1)
+  }
 }
 
 // Whether all of `from..to` comes after the first `count` events, and before the others.

@@ -48,3 +48,43 @@ test "nothing counts while a ticket is resolved" {
   expect read_timer(reopened, january("06 12:00")).used == hour
   expect read_timer(reopened, january("06 20:00")).used == 2 * hour
 }
+
+test "a ticket isn't late until a second more than its allowance is counted" {
+  plain = ticket_with([])
+  at_dawn = read_timer(plain, january("05 09:00"))
+  expect at_dawn.left == 0 and not at_dawn.is_late
+  expect at_dawn.deadline == :reached(january("04 17:00"))
+
+  a_second_later = read_timer(plain, january("05 09:00:01"))
+  expect a_second_later.left == -1 and a_second_later.is_late
+  expect a_second_later.deadline == :reached(january("04 17:00"))
+}
+
+test "a deadline knows nothing of later events" {
+  moved = ticket_with([("04 12:00", :move(Frozen.of(tokyo())))])
+  expect read_timer(moved, january("04 11:59:59")).deadline == :ahead(january("04 17:00"))
+  expect read_timer(moved, january("04 12:00")).deadline == :ahead(january("05 05:00"))
+}
+
+test "during a hold, the deadline is the one that resuming now would give" {
+  held = ticket_with([("04 10:00", :hold("customer"))])
+  expect read_timer(held, january("06 12:00")).deadline == :if_resumed(january("07 11:00"))
+}
+
+test "a deadline that was reached stays where it was" {
+  change: Change = each(:hold("customer"), :move(Frozen.of(tokyo())), :resolve)
+  overdue = read_timer(ticket_with([("05 10:00", change)]), january("08 12:00"))
+  expect overdue.is_late and overdue.deadline == :reached(january("04 17:00"))
+}
+
+test "a ticket that's resolved in time is never late" {
+  expect read_timer(ticket_with([("04 16:00", :resolve)]), january("29 12:00")).deadline == :met
+  expect not read_timer(ticket_with([("04 17:00", :resolve)]), january("29 12:00")).is_late
+}
+
+test "the least and the greatest allowance" {
+  now = january("04 09:00")
+  expect read_timer(Ticket { ..ticket_with([]), allowance: 0 }, now).deadline == :reached(now)
+  endless = Ticket { ..ticket_with([]), allowance: Int.max_value() }
+  expect read_timer(endless, now).deadline == :after_year_9999
+}
