@@ -22,6 +22,8 @@ table Unit | letter: Ascii | seconds: Int {
   second   | 's'           | 1
 }
 
+pub const not_a_time = "isn't a time with an offset, such as 2027-01-06T09:30:00+01:00"
+
 // Reads an RFC 3339 timestamp, whose seconds may be left out.
 pub fn parse_timestamp(text: Str) -> time.Timestamp? {
   up_to_minutes = text.first_bytes("2027-01-06T09:30".size)

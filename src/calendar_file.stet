@@ -1,0 +1,150 @@
+// Reads files of calendars. README.md describes the format.
+import time
+import ./calendar { Calendar, OffsetChange }
+import ./mistake { Place }
+import ./times { Instant }
+import ./week { Shift, ShiftLength, Week, minutes_per_day }
+
+pub type Calendars = Map<Text, Frozen<Calendar>>
+
+type Weekday = mon | tue | wed | thu | fri | sat | sun
+type MinuteOfDay = Int where 0 <= it <= minutes_per_day
+
+// A calendar whose lines are still being read.
+type Draft {
+  name: Text,
+  place: Place,
+  shifts: List<Shift> = [],
+  holidays: List<time.DayNumber> = [],
+  first_offset: time.Offset? = none,
+  offset_changes: Map<Instant, time.Offset> = Map(),
+}
+
+pub fn add_calendars(edit calendars: Calendars, file: Str, text: Str) {
+  var drafts = List<Draft>()
+  for index, line in text.trim_prefix("\u{feff}").lines() {
+    place = Place { file, line: index + 1 }
+    words = line.cut('#').0.words().list()
+    if words.is_empty() { continue }
+    if words[0] == "calendar" {
+      if words.size == 1 { fail place.mistake("the calendar needs a name") }
+      drafts.push(Draft { name: words[1..].join(" "), place })
+    } else {
+      edit draft = drafts.last() else fail place.mistake("expected `calendar NAME` first")
+      draft.add_line(words, place)
+    }
+  }
+
+  for draft in drafts {
+    if calendars.has(draft.name) {
+      fail draft.place.mistake("there's already a calendar named `{draft.name}`")
+    }
+
+    calendars[draft.name] = Frozen.of(draft.finish())
+  }
+}
+
+fn Draft.add_line(edit self, words: [Str], place: Place) {
+  match words {
+    ["hours", days, _, ..] => @add_hours(days, words[2..], place)
+    ["hours", ..] =>
+      fail place.mistake("expected days and times, as in `hours mon-fri 09:00-17:00`")
+    ["holiday", _, ..] => @add_holidays(words[1..], place)
+    ["holiday"] => fail place.mistake("expected a date, as in `holiday 2027-12-25`")
+    ["offset", offset] => @set_first_offset(read_offset(offset, place), place)
+    ["offset", offset, "from", _, ..] => {
+      @add_offset_change(read_offset(offset, place), words[3..].join(" "), place)
+    }
+    ["offset", ..] => fail place.mistake("expected `offset +01:00` or `offset +01:00 from TIME`")
+    else => fail place.mistake("`{words[0]}` isn't one of calendar, hours, holiday and offset")
+  }
+}
+
+fn Draft.add_hours(edit self, days: Str, spans: [Str], place: Place) {
+  weekdays = parse_weekdays(days)
+    else fail place.mistake("`{days}` isn't a list of days, such as mon-fri or sat,sun")
+  for span in spans {
+    (start, minutes) = parse_span(span)
+      else fail place.mistake("`{span}` isn't a span of hours, such as 09:00-17:00 or 00:00-24:00")
+    for day in weekdays {
+      @shifts.push(Shift { start: day * minutes_per_day + start, minutes })
+    }
+  }
+}
+
+fn Draft.add_holidays(edit self, dates: [Str], place: Place) {
+  for text in dates {
+    date =
+      time.Date.parse(text) else fail place.mistake("`{text}` isn't a date, such as 2027-12-25")
+    @holidays.push(date.day_number())
+  }
+}
+
+fn Draft.set_first_offset(edit self, offset: time.Offset, place: Place) {
+  if @first_offset is not none {
+    fail place.mistake("only one offset can be without `from TIME`")
+  }
+
+  @first_offset = offset
+}
+
+fn Draft.add_offset_change(edit self, offset: time.Offset, from: Str, place: Place) {
+  instant = times.parse_instant(from) else fail place.mistake("`{from}` {times.not_a_time}")
+  if @offset_changes.has(instant) { fail place.mistake("there's already an offset from {from}") }
+  @offset_changes[instant] = offset
+}
+
+fn Draft.finish(self) -> Calendar {
+  if @shifts.is_empty() { fail @place.mistake("`{@name}` has no `hours` line") }
+  first_offset = @first_offset
+    else fail @place.mistake("`{@name}` needs an offset to begin with, as in `offset +00:00`")
+  changes = @offset_changes.map((from, offset) => OffsetChange { from, offset })
+  Calendar {
+    name: @name,
+    week: Week.new(@shifts),
+    holidays: @holidays.sorted(),
+    first_offset,
+    offset_changes: changes.sorted_by(change => change.from),
+  }
+}
+
+// Returns the days, with Monday as 0. A range may pass the end of the week, as sun-thu does.
+fn parse_weekdays(text: Str) -> List<Int>? {
+  var days = List<Int>()
+  for range in text.lower_ascii().split(',') {
+    (first_name, last_name) = range.cut('-')
+    first = Int(try Weekday.from_name(first_name))
+    last = Int(try Weekday.from_name(last_name else first_name))
+    for step in 0..=(last - first).floor_mod(7) { days.push((first + step) % 7) }
+  }
+
+  days
+}
+
+// A span that ends before it starts runs past midnight. One that ends when it starts is refused,
+// since it could mean either no time or a whole day.
+fn parse_span(text: Str) -> (MinuteOfDay, ShiftLength)? {
+  (start_text, end_text) = text.cut('-')
+  start = try parse_clock(start_text)
+  end = try parse_clock(try end_text)
+  if start == minutes_per_day or start == end { return none }
+  (start, if start < end { end - start } else { end + minutes_per_day - start })
+}
+
+// Reads HH:MM, from 00:00 to 24:00.
+fn parse_clock(text: Str) -> MinuteOfDay? {
+  (hours, some(minutes)) = text.cut(':') else return none
+  if hours.size != 2 or minutes.size != 2 { return none }
+  minute = try minutes.parse_digits(10)
+  if minute >= 60 { return none }
+  MinuteOfDay.of((try hours.parse_digits(10)) * 60 + minute)
+}
+
+fn parse_offset(text: Str) -> time.Offset? {
+  if text.strip_prefix("-") is some(west) { return time.Offset.of(-(try parse_clock(west))) }
+  time.Offset.of(try parse_clock(try text.strip_prefix("+")))
+}
+
+fn read_offset(text: Str, place: Place) -> time.Offset {
+  parse_offset(text) else fail place.mistake("`{text}` isn't an offset, such as +05:30 or -08:00")
+}
