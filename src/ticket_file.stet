@@ -1,0 +1,133 @@
+// Reads CSV files of ticket histories. README.md describes the format.
+import csv
+import time
+import unicode
+import ./calendar { Calendar }
+import ./calendar_file { Calendars }
+import ./mistake { Place }
+import ./ticket { Change, Event, Standing, Ticket }
+import ./times { Seconds }
+
+type Column = ticket | time | event | calendar | allowance | reason
+
+// Which of the last three columns each kind of row fills. It has to leave the others empty, so that
+// a new allowance on a move, say, isn't silently ignored.
+table Kind | has_calendar: Bool | has_allowance: Bool | has_reason: Bool {
+  open     | true               | true                | false
+  hold     | false              | false               | true
+  release  | false              | false               | true
+  move     | true               | false               | false
+  resolve  | false              | false               | false
+  reopen   | false              | false               | false
+}
+
+type Entry = opening(calendar: Frozen<Calendar>, allowance: Seconds) | change(Change)
+type Row { place: Place, at: time.Timestamp, entry: Entry }
+
+// The rows that have been read, by ticket. One ticket's rows may be spread over several files.
+pub type Histories { rows: Map<Text, List<Row>> }
+
+pub fn Histories.new() -> Histories { Histories { rows: Map() } }
+
+pub fn Histories.add_file(edit self, calendars: Calendars, file: Str, text: Str) {
+  {
+    var reader = csv.named_reader(text, ',')
+    reader.rename_columns(name => unicode.trim(name).lower_ascii())
+    if Column.all.first_where(column => not reader.names.has(column.name)) is some(missing) {
+      fail Place { file, line: 1 }.mistake("the header has no `{missing.name}` column")
+    }
+
+    while reader.next() {
+      if reader.row.all(content => content.is_blank()) { continue }
+      place = Place { file, line: reader.line }
+      id = cell(reader, :ticket)
+      if id.is_empty() { fail place.mistake("the row names no ticket") }
+      @rows.get_or_insert(id, []).push(read_row(reader, calendars, place))
+    }
+  } catch csv.ParseError(e) {
+    fail Place { file, line: e.line }.mistake("{e.kind.message()}")
+  }
+}
+
+fn cell(reader: csv.Reader, column: Column) -> Str {
+  unicode.trim(reader.get(column.name) else panic("the header was checked"))
+}
+
+fn read_row(reader: csv.Reader, calendars: Calendars, place: Place) -> Row {
+  at = times.parse_timestamp(cell(reader, :time))
+    else fail place.mistake("`{cell(reader, :time)}` {times.not_a_time}")
+  kind = read_kind(reader, place)
+  entry: Entry = match kind {
+    :open => :opening(read_calendar(reader, calendars, place), read_allowance(reader, place))
+    :hold => :change(:hold(cell(reader, :reason)))
+    :release => :change(:release(cell(reader, :reason)))
+    :move => :change(:move(read_calendar(reader, calendars, place)))
+    :resolve => :change(:resolve)
+    :reopen => :change(:reopen)
+  }
+
+  Row { place, at, entry }
+}
+
+fn read_kind(reader: csv.Reader, place: Place) -> Kind {
+  word = cell(reader, :event)
+  kind = Kind.from_name(word.lower_ascii())
+    else fail place.mistake("`{word}` isn't one of open, hold, release, move, resolve and reopen")
+  details = [
+    (Column.calendar, kind.has_calendar),
+    (Column.allowance, kind.has_allowance),
+    (Column.reason, kind.has_reason),
+  ]
+  for (column, is_needed) in details {
+    if cell(reader, column).is_empty() == is_needed {
+      state = if is_needed { "filled in" } else { "empty" }
+      fail place.mistake("for `{kind.name}`, the {column.name} has to be {state}")
+    }
+  }
+
+  kind
+}
+
+fn read_calendar(reader: csv.Reader, calendars: Calendars, place: Place) -> Frozen<Calendar> {
+  name = cell(reader, :calendar)
+  calendars.get(name) else fail place.mistake("there's no calendar named `{name}`")
+}
+
+fn read_allowance(reader: csv.Reader, place: Place) -> Seconds {
+  text = cell(reader, :allowance)
+  times.parse_length(text)
+    else fail place.mistake("`{text}` isn't an allowance, such as 8h or 1h30m")
+}
+
+// Returns the tickets in the order of their first rows.
+pub fn Histories.tickets(self) -> List<Ticket> { @rows.map((id, rows) => assemble(id, rows)) }
+
+fn assemble(id: Str, rows: [Row]) -> Ticket {
+  // Rows with the same time stay in the order in which they were read, after the opening.
+  in_order = rows.sorted_by(row => (row.at.to_parts(), row.entry is :change(_)))
+  first = in_order[0]
+  :opening(first_calendar, allowance) =
+    first.entry else fail first.place.mistake("{id} hasn't been opened by then")
+
+  var standing = Standing { calendar: first_calendar }, events = List<Event>()
+  for row in in_order[1..] {
+    :change(change) =
+      row.entry else fail row.place.mistake("{id} was already opened at {first.place.describe()}")
+    if objection(standing, change) is some(why) { fail row.place.mistake("{id} {why}") }
+    standing.apply(change)
+    events.push(Event { at: times.instant_of(row.at), change })
+  }
+
+  Ticket { id, opened: times.instant_of(first.at), first_calendar, allowance, events }
+}
+
+// Says why a change makes no sense, which suggests that a row is missing, repeated or mistyped.
+fn objection(standing: Standing, change: Change) -> Text? {
+  match change {
+    :hold(reason) if standing.holds.has(reason) => "is already on hold for `{reason}`"
+    :release(reason) if not standing.holds.has(reason) => "isn't on hold for `{reason}`"
+    :resolve if standing.is_resolved => "is already resolved"
+    :reopen if not standing.is_resolved => "isn't resolved, so it can't be reopened"
+    else => none
+  }
+}

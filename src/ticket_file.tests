@@ -1,0 +1,79 @@
+import ./samples { hour, london, tokyo, utc }
+
+const header = "ticket,time,event,calendar,allowance,reason"
+const opening = "A,2027-01-04T09:00Z,open,london,8h,"
+
+fn read_tickets(files: [Str]) -> List<Ticket> {
+  calendars: Calendars = Map.of([london(), tokyo()], region => (region.name, Frozen.of(region)))
+  var histories = Histories.new()
+  for text in files { histories.add_file(calendars, "t", text) }
+  histories.tickets()
+}
+
+fn complaint(text: Str) -> Text {
+  _ = read_tickets([text]) catch mistake { return mistake.describe() }
+  "accepted"
+}
+
+test "rows are put in time order, across files, with columns found by name" {
+  later = """
+    \u{feff}Reason,Agent, Ticket ,Time,Event,Calendar,Allowance\r
+    ,Ann,A,2027-01-04 21:00+09:00,Move, tokyo ,\r
+    ,,,,,,\r
+    "parts, late",Bo,A,2027-01-04T09:00Z,hold,,\r
+    """
+  expected = Ticket {
+    id: "A",
+    opened: utc("2027-01-04 09:00"),
+    first_calendar: Frozen.of(london()),
+    allowance: 8 * hour,
+    events: [
+      Event { at: utc("2027-01-04 09:00"), change: :hold("parts, late") },
+      Event { at: utc("2027-01-04 12:00"), change: :move(Frozen.of(tokyo())) },
+    ],
+  }
+
+  expect read_tickets(["{later}\n", "{header}\n{opening}"]) == [expected]
+}
+
+test "within a second, fractions decide the order, and then the file does" {
+  tickets = read_tickets([
+    """
+      {header}
+      {opening}
+      A,2027-01-04T10:00:00.7Z,release,,,customer
+      A,2027-01-04T10:00:00.2Z,hold,,,customer
+      A,2027-01-04T10:00:00.7Z,hold,,,customer
+      """,
+  ])
+  expect tickets[0].events.map(event => event.change)
+    == [:hold("customer"), :release("customer"), :hold("customer")]
+}
+
+table BadRow | row: Str                              | message: Str {
+  short      | "A,2027-01-05T09:00Z,resolve"         | "a row"
+  no_id      | ",2027-01-05T09:00Z,resolve,,,"       | "the row names no ticket"
+  no_offset  | "A,2027-01-05T09:00,resolve,,,"       | "`2027-01-05T09:00` isn't a time"
+  unknown    | "A,2027-01-05T09:00Z,pause,,,"        | "`pause` isn't one of"
+  no_reason  | "A,2027-01-05T09:00Z,hold,,,"         | "for `hold`, the reason has to be filled in"
+  extra      | "A,2027-01-05T09:00Z,move,tokyo,4h,"  | "for `move`, the allowance has to be empty"
+  nowhere    | "A,2027-01-05T09:00Z,move,paris,,"    | "there's no calendar named `paris`"
+  days       | "B,2027-01-05T09:00Z,open,tokyo,2d,"  | "`2d` isn't an allowance"
+  unopened   | "B,2027-01-05T09:00Z,resolve,,,"      | "B hasn't been opened by then"
+  early      | "A,2027-01-04T08:59Z,hold,,,parts"    | "A hasn't been opened by then"
+  second     | "A,2027-01-05T09:00Z,open,tokyo,1h,"  | "A was already opened at t:2"
+  held       | "A,2027-01-05T09:00Z,hold,,,customer" | "A is already on hold for `customer`"
+  unheld     | "A,2027-01-05T09:00Z,release,,,parts" | "A isn't on hold for `parts`"
+  resolved   | "A,2027-01-07T09:00Z,resolve,,,"      | "A is already resolved"
+  live       | "A,2027-01-05T09:00Z,reopen,,,"       | "A isn't resolved"
+}
+
+test "a mistake is reported with its line" {
+  bad = each(BadRow.all)
+  good = "{opening}\nA,2027-01-04T10:00Z,hold,,,customer\nA,2027-01-06T10:00Z,resolve,,,"
+  expected = "t:5: {bad.message}"
+  expect complaint("{header}\n{good}\n{bad.row}").first_bytes(expected.size) == expected
+}
+
+expect complaint("") == "t:1: the header has no `ticket` column"
+expect complaint("ticket,time,event,calendar,reason") == "t:1: the header has no `allowance` column"
