@@ -95,7 +95,6 @@ pub fn Calendar.open_seconds(self, from: Instant, to: Instant) -> Seconds {
     shift = 60 * stretch.offset
     if not stretch.is_holiday { total += @week.open_seconds(start + shift, end + shift) }
     proof stretch_count(self, start, end, shift, stretch.is_holiday)
-    proof counts_add_up(self, from, start, end)
     start = end
   }
 
@@ -120,16 +119,14 @@ pub fn Calendar.moment_after(self, from: Instant, length: Seconds) -> Instant? {
 
     stretch = @stretch_from(start)
     shift = 60 * stretch.offset
+
+    // Within a stretch, the calendar is either closed or just the weekly hours, shifted.
     proof stretch_count(self, start, stretch.end, shift, stretch.is_holiday)
-    proof counts_add_up(self, from, start, stretch.end)
     if not stretch.is_holiday {
       available = @week.open_seconds(start + shift, stretch.end + shift)
       if left <= available {
         end = @week.moment_after(start + shift, stretch.end + shift, left) - shift
-        proof stretch_count(self, start, end, shift, false)
         proof stretch_count(self, start, end - 1, shift, false)
-        proof counts_add_up(self, from, start, end)
-        proof counts_add_up(self, from, start, end - 1)
         return end
       }
 
@@ -158,6 +155,4 @@ pub proof fn counts_add_up(calendar: Calendar, from: Int, middle: Int, to: Int) 
   require from <= middle <= to
   claim calendar.open_count(from, to)
     == calendar.open_count(from, middle) + calendar.open_count(middle, to)
-
-  range_list_join(from, middle, to)
 }

@@ -105,6 +105,7 @@ fn Timer.run(edit self, ticket: Ticket, count: Size, from: Instant, to: Instant)
   proved require @is_right_at(ticket, from)
   claim @is_right_at(ticket, to) and identical(@standing, old @standing)
 
+  // Between two events, the time used grows by the calendar's working time, or not at all.
   proof used_between_events(ticket, count, @standing, from, to)
   if @standing.is_stopped() { return }
   left = ticket.allowance - @used
@@ -164,8 +165,6 @@ spec fn is_between_events(ticket: Ticket, count: Int, from: Int, to: Int) -> Boo
 proof fn events_by_is_prefix(ticket: Ticket, count: Int, second: Int) {
   require is_between_events(ticket, count, second, second + 1)
   claim ticket.events_by(second) == ticket.events[..count]
-
-  prove every index, event in ticket.events { (event.at <= second) == (index < count) }
 
   filter_is_prefix(ticket.events, count, second)
 }

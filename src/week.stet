@@ -49,11 +49,6 @@ pub fn Week.new(take shifts: List<Shift>) -> Week {
 
   var open_before: List<MinuteCount> = [0]
   for minute in 0..minutes_per_week {
-    invariant open_before.size == minute + 1 and open_before[0] == 0
-    invariant every earlier in 0..minute {
-      open_before[earlier + 1] == open_before[earlier] + Int(is_covered(shifts, earlier))
-    }
-
     open_before.push(open_before[minute] + Int(shifts.any(shift => shift.covers(minute))))
   }
 
