@@ -17,10 +17,9 @@ pub fn report(tickets: [Ticket], now: Instant) -> Text {
   }
 
   shown = rows.size - 1
-  var summary =
-    "At {times.format_instant(now, 0)}: {shown.with_noun("ticket", "tickets")}, {late} late"
+  var summary = "At {times.format_instant(now, 0)}: {shown.with_noun("ticket", "tickets")}, {late.with_commas()} late"
   if shown < tickets.size {
-    summary.add(", and {tickets.size - shown} more not yet opened")
+    summary.add(", and {(tickets.size - shown).with_commas()} more not yet opened")
   }
 
   "{unicode.format_table(rows, [:left, :left, :right, :right])}\n{summary}.\n"

@@ -1,0 +1,43 @@
+#!/bin/sh
+# Runs the built program on many tickets, on one very long history, and over ten thousand years.
+set -eu
+
+awk 'BEGIN {
+  for (region = 0; region < 50; region++) {
+    print "calendar c" region "\nhours mon-fri 09:00-17:00\noffset +00:00"
+    for (year = 2000; year < 2100; year++) {
+      print "holiday " year "-01-01 " year "-05-01 " year "-12-25 " year "-12-26"
+      print "offset +01:00 from " year "-03-28T01:00Z\noffset +00:00 from " year "-10-31T01:00Z"
+    }
+  }
+  print "calendar always\nhours mon-sun 00:00-24:00\noffset +00:00"
+}' > calendars
+header=ticket,time,event,calendar,allowance,reason
+
+# Each ticket uses 4 hours before it's resolved, and every other one is allowed a second less.
+awk -v header=$header 'BEGIN {
+  print header
+  for (id = 0; id < 100000; id++) {
+    print id ",2027-01-04T09:00Z,open,c" id % 50 "," (14400 - id % 2) "s,"
+    print id ",2027-01-04T10:00Z,hold,,,customer"
+    print id ",2027-02-01T12:00Z,move,c" (id + 1) % 50 ",,"
+    print id ",2027-06-01T13:00Z,release,,,customer"
+    print id ",2027-06-01T20:00Z,resolve,,,"
+  }
+}' > many
+"$PROGRAM" -c calendars many --at 2028-01-01T00:00Z > out
+grep -q '100,000 tickets, 50,000 late' out
+
+# 200,000 holds are on at once, for one hour.
+awk -v header=$header 'BEGIN {
+  print header "\nlong,2027-01-04T09:00Z,open,c0,8h,"
+  for (id = 0; id < 200000; id++) {
+    print "long,2027-01-04T11:00Z,release,,,r" id "\nlong,2027-01-04T10:00Z,hold,,,r" id
+  }
+}' > long
+"$PROGRAM" -c calendars long --at 2027-01-04T12:00Z > out
+grep -q '2:00:00  6:00:00  no    2027-01-05 10:00:00Z' out
+
+printf '%s\nold,0000-01-01T00:00Z,open,always,87658199h59m59s,\n' $header > old
+"$PROGRAM" -c calendars old --at 9999-12-31T23:59:59Z > out
+grep -q '87658199:59:59  0:00:00  no    9999-12-31 23:59:59Z' out
