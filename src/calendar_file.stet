@@ -20,7 +20,8 @@ type Draft {
   offset_changes: Map<Instant, time.Offset> = Map(),
 }
 
-pub fn add_calendars(edit calendars: Calendars, file: Str, text: Str) {
+pub fn add_calendars(edit calendars: Calendars, file: Str, contents: [u8]) {
+  text = mistake.read_utf8(file, contents)
   var drafts = List<Draft>()
   for index, line in text.trim_prefix("\u{feff}").lines() {
     place = Place { file, line: index + 1 }

@@ -26,11 +26,11 @@ Options is cli.Cli {
 fn read_tickets(options: Options) -> List<Ticket> {
   var calendars: Calendars = Map(), histories = Histories.new()
   for file in options.calendars {
-    calendar_file.add_calendars(edit calendars, file.text(), io.read_text(file.path()))
+    calendar_file.add_calendars(edit calendars, file.text(), io.read(file.path()))
   }
 
   for file in options.tickets {
-    histories.add_file(calendars, file.text(), io.read_text(file.path()))
+    histories.add_file(calendars, file.text(), io.read(file.path()))
   }
 
   histories.tickets()

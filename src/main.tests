@@ -67,6 +67,21 @@ test "a mistake in a file ends with 1, and no report" with scenarios {
   })
 }
 
+test "a letter that isn't UTF-8 is a mistake, with its line" with scenarios {
+  latin_1_e_acute: [u8] = [0xe9]
+  message = "the line isn't UTF-8 text, so save the file as UTF-8"
+  with_tool(() => {
+    hold = "T-1,2027-03-25T14:00Z,hold,,,caf"
+    write_file("more", concat(["{header}\r\n{hold}é\r\n{hold}", latin_1_e_acute, "\r\n"]))
+    expect run_command("-c calendars tickets more")
+      == CommandResult { exit_code: 1, stderr: "ticket-timer: more:3: {message}\n" }
+
+    write_file("other", concat(["\n# F", latin_1_e_acute, "ri", latin_1_e_acute, "s"]))
+    expect run_command("-c calendars -c other tickets")
+      == CommandResult { exit_code: 1, stderr: "ticket-timer: other:2: {message}\n" }
+  })
+}
+
 test "a wrong command line or a missing file ends with 2" with scenarios {
   with_tool(() => {
     expect run_command("-c calendars x")

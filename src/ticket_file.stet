@@ -29,7 +29,8 @@ pub type Histories { rows: Map<Text, List<Row>> }
 
 pub fn Histories.new() -> Histories { Histories { rows: Map() } }
 
-pub fn Histories.add_file(edit self, calendars: Calendars, file: Str, text: Str) {
+pub fn Histories.add_file(edit self, calendars: Calendars, file: Str, contents: [u8]) {
+  text = mistake.read_utf8(file, contents)
   {
     var reader = csv.named_reader(text, ',')
     reader.rename_columns(name => unicode.trim(name).lower_ascii())
