@@ -35,7 +35,7 @@ pub fn Histories.add_file(edit self, calendars: Calendars, file: Str, contents: 
     var reader = csv.named_reader(text, ',')
     reader.rename_columns(name => unicode.trim(name).lower_ascii())
     if Column.all.first_where(column => not reader.names.has(column.name)) is some(missing) {
-      fail Place { file, line: 1 }.mistake("the header has no `{missing.name}` column")
+      fail Place { file, line: reader.line }.mistake("the header has no `{missing.name}` column")
     }
 
     while reader.next() {

@@ -77,3 +77,12 @@ test "a mistake is reported with its line" {
 
 expect complaint("") == "t:1: the header has no `ticket` column"
 expect complaint("ticket,time,event,calendar,reason") == "t:1: the header has no `allowance` column"
+
+test "blank lines and line breaks in a cell count toward a mistake's line" {
+  expect complaint("\n\r\nticket,time") == "t:3: the header has no `event` column"
+  expect complaint("\n\r\n{header},Time") == "t:3: two columns have the same name"
+
+  before = "\n{header}\n\n{opening}\nA,2027-01-04T10:00Z,hold,,,\"two\nlines\"\n,,,,,"
+  expect complaint("{before}\nB,2027-01-05T09:00Z,reopen,,,") == "t:8: B hasn't been opened by then"
+  expect complaint("{before}\nA,\"\n{opening}\n") == "t:8: a quote isn't closed"
+}
