@@ -57,6 +57,7 @@ table BadLine | line: Str                                   | message: Str {
   undated     | "offset +01:00"                             | "only one offset can be without"
   no_from     | "offset +01:00 2027-03-28T01:00Z"           | "expected `offset +01:00` or"
   bare_date   | "offset +01:00 from 2027-03-28"             | "`2027-03-28` isn't a time"
+  lone_cr     | "# Easter\rholiday 2027-03-26"              | "a line has to end in LF or CR LF"
   same_moment | "offset +02:00 from 2027-03-28T02:00+01:00" | "there's already an offset from"
 }
 
