@@ -31,7 +31,8 @@
 - Events at the named second have happened. Tickets that are opened later are left out of the table,
   and counted in the last line.
 - Events with the same time apply in the order of the files and their rows, but an opening is first.
-- A fraction of a second decides the order of events, and is then dropped.
+- A fraction of a second decides the order of events, and is then dropped. A fraction of a minute,
+  as in 09:30.5, is refused.
 - Holds outlast a move and a resolution. Holds, releases and moves are accepted while resolved.
 - An hour that the clocks repeat counts twice if it's open, and one that they skip doesn't count.
 - Opening hours that overlap count once. A span that starts and ends at the same time is refused.

@@ -28,6 +28,9 @@ pub const not_a_time = "isn't a time with an offset, such as 2027-01-06T09:30:00
 pub fn parse_timestamp(text: Str) -> time.Timestamp? {
   up_to_minutes = text.first_bytes("2027-01-06T09:30".size)
   rest = try text.strip_prefix(up_to_minutes)
+
+  // A fraction of a minute would pass for one of a second.
+  if rest.starts_with(".") { return none }
   seconds = if rest.starts_with(":") { "" } else { ":00" }
   time.Timestamp.parse("{up_to_minutes}{seconds}{rest}") catch _ { return none }
 }

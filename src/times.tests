@@ -13,6 +13,8 @@ test "a time with no offset is refused, and so is one that doesn't exist" {
   expect parse_instant(text) is none
 }
 
+expect parse_instant("2027-01-06T09:30.5Z") is none
+
 test "instants cover the years 0 to 9999" {
   expect parse_instant("0000-01-01T00:00:00Z") == first_instant
   expect parse_instant("9999-12-31T23:59:59Z") == last_instant
