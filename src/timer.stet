@@ -21,6 +21,8 @@ pub data Reading {
 // Reads the ticket's timer at `now`. Events at that very second have happened.
 pub fn read_timer(ticket: Ticket, now: Instant) -> Reading {
   require ticket.opened <= now
+  claim never panics
+  claim terminates
   claim result.standing.follows(ticket.first_calendar, ticket.events_by(now))
   claim result.used == ticket.used_by(now) and result.used + result.left == ticket.allowance
   claim result.is_late == (ticket.used_by(now) > ticket.allowance)
