@@ -8,6 +8,7 @@ import ./week { Shift, ShiftLength, Week, minutes_per_day }
 pub type Calendars = Map<Text, Frozen<Calendar>>
 
 type Weekday = mon | tue | wed | thu | fri | sat | sun
+type DayOfWeek = Int where 0 <= it < 7
 type MinuteOfDay = Int where 0 <= it <= minutes_per_day
 
 // A calendar whose lines are still being read.
@@ -52,6 +53,8 @@ pub fn add_calendars(edit calendars: Calendars, file: Str, contents: [u8]) {
 }
 
 fn Draft.add_line(edit self, words: [Str], place: Place) {
+  require not words.is_empty()
+
   match words {
     ["hours", days, _, ..] => @add_hours(days, words[2..], place)
     ["hours", ..] =>
@@ -116,8 +119,8 @@ fn Draft.finish(self) -> Calendar {
 }
 
 // Returns the days, with Monday as 0. A range may pass the end of the week, as sun-thu does.
-fn parse_weekdays(text: Str) -> List<Int>? {
-  var days = List<Int>()
+fn parse_weekdays(text: Str) -> List<DayOfWeek>? {
+  var days = List<DayOfWeek>()
   for range in text.lower_ascii().split(',') {
     (first_name, last_name) = range.cut('-')
     first = Int(try Weekday.from_name(first_name))

@@ -1,4 +1,6 @@
 // The command: it reads the files that it's given, and prints the report.
+must not panic
+
 import cli
 import io
 import system

@@ -26,9 +26,25 @@ pub fn read_utf8(file: Str, contents: [u8]) -> Str {
   }
 
   if contents.utf8() is some(text) { return text }
-  index = contents.split('\n').list().find_where(line => line.utf8() is none)
-    else panic("lines of UTF-8 would join into UTF-8")
+  proof utf8_by_lines(contents)
+  index = contents.split('\n').list().find_where(line => line.utf8() is none) else never
   fail Place { file, line: index + 1 }.mistake(
     "the line isn't UTF-8 text, so save the file as UTF-8"
   )
+}
+
+proof fn utf8_by_lines(contents: [u8]) {
+  decreases contents.size
+  claim if every line in contents.parts('\n') { is_utf8(line) } { is_utf8(contents) }
+
+  end = contents.find_or_end('\n')
+  if end < contents.size and every line in contents.parts('\n') { is_utf8(line) } {
+    (first, rest) = (contents[..end], contents[end + 1..])
+    prove contents.parts('\n') == [first] + rest.parts('\n')
+    utf8_by_lines(rest)
+    utf8_ascii(['\n'])
+    utf8_join(first, ['\n'])
+    utf8_join(first + ['\n'], rest)
+    prove contents == first + ['\n'] + rest
+  }
 }

@@ -26,6 +26,7 @@ type Row { place: Place, at: time.Timestamp, entry: Entry }
 
 // The rows that have been read, by ticket. One ticket's rows may be spread over several files.
 pub type Histories { rows: Map<Text, List<Row>> }
+  claim every _, rows in @rows { not rows.is_empty() }
 
 pub fn Histories.new() -> Histories { Histories { rows: Map() } }
 
@@ -38,31 +39,39 @@ pub fn Histories.add_file(edit self, calendars: Calendars, file: Str, contents: 
       fail Place { file, line: reader.line }.mistake("the header has no `{missing.name}` column")
     }
 
+    prove reader.names.has(Column.ticket.name)
     while reader.next() {
+      invariant reader.names.size > 0
+
       if reader.row.all(content => content.is_blank()) { continue }
       place = Place { file, line: reader.line }
-      id = cell(reader, :ticket)
+      cells = Cells { reader }
+      id = cells.get(:ticket)
       if id.is_empty() { fail place.mistake("the row names no ticket") }
-      @rows.get_or_insert(id, []).push(read_row(reader, calendars, place))
+      row = read_row(cells, calendars, place)
+      @rows.get_or_insert(id, []).push(row)
     }
   } catch csv.ParseError(e) {
     fail Place { file, line: e.line }.mistake("{e.kind.message()}")
   }
 }
 
-fn cell(reader: csv.Reader, column: Column) -> Str {
-  unicode.trim(reader.get(column.name) else panic("the header was checked"))
-}
+// The current row of a file whose header has every column.
+type Cells { reader: read csv.Reader }
+  where reader.row.size == reader.names.size,
+    every column in Column.all { reader.names.has(column.name) }
 
-fn read_row(reader: csv.Reader, calendars: Calendars, place: Place) -> Row {
-  at = times.parse_timestamp(cell(reader, :time))
-    else fail place.mistake("`{cell(reader, :time)}` {times.not_a_time}")
-  kind = read_kind(reader, place)
+fn Cells.get(self, column: Column) -> Str { unicode.trim(@reader.get(column.name) else never) }
+
+fn read_row(cells: Cells, calendars: Calendars, place: Place) -> Row {
+  at = times.parse_timestamp(cells.get(:time))
+    else fail place.mistake("`{cells.get(:time)}` {times.not_a_time}")
+  kind = read_kind(cells, place)
   entry: Entry = match kind {
-    :open => :opening(read_calendar(reader, calendars, place), read_allowance(reader, place))
-    :hold => :change(:hold(cell(reader, :reason)))
-    :release => :change(:release(cell(reader, :reason)))
-    :move => :change(:move(read_calendar(reader, calendars, place)))
+    :open => :opening(read_calendar(cells, calendars, place), read_allowance(cells, place))
+    :hold => :change(:hold(cells.get(:reason)))
+    :release => :change(:release(cells.get(:reason)))
+    :move => :change(:move(read_calendar(cells, calendars, place)))
     :resolve => :change(:resolve)
     :reopen => :change(:reopen)
   }
@@ -70,8 +79,8 @@ fn read_row(reader: csv.Reader, calendars: Calendars, place: Place) -> Row {
   Row { place, at, entry }
 }
 
-fn read_kind(reader: csv.Reader, place: Place) -> Kind {
-  word = cell(reader, :event)
+fn read_kind(cells: Cells, place: Place) -> Kind {
+  word = cells.get(:event)
   kind = Kind.from_name(word.lower_ascii())
     else fail place.mistake("`{word}` isn't one of open, hold, release, move, resolve and reopen")
   details = [
@@ -80,7 +89,7 @@ fn read_kind(reader: csv.Reader, place: Place) -> Kind {
     (Column.reason, kind.has_reason),
   ]
   for (column, is_needed) in details {
-    if cell(reader, column).is_empty() == is_needed {
+    if cells.get(column).is_empty() == is_needed {
       state = if is_needed { "filled in" } else { "empty" }
       fail place.mistake("for `{kind.name}`, the {column.name} has to be {state}")
     }
@@ -89,13 +98,13 @@ fn read_kind(reader: csv.Reader, place: Place) -> Kind {
   kind
 }
 
-fn read_calendar(reader: csv.Reader, calendars: Calendars, place: Place) -> Frozen<Calendar> {
-  name = cell(reader, :calendar)
+fn read_calendar(cells: Cells, calendars: Calendars, place: Place) -> Frozen<Calendar> {
+  name = cells.get(:calendar)
   calendars.get(name) else fail place.mistake("there's no calendar named `{name}`")
 }
 
-fn read_allowance(reader: csv.Reader, place: Place) -> Seconds {
-  text = cell(reader, :allowance)
+fn read_allowance(cells: Cells, place: Place) -> Seconds {
+  text = cells.get(:allowance)
   times.parse_length(text)
     else fail place.mistake("`{text}` isn't an allowance, such as 8h or 1h30m")
 }
@@ -104,6 +113,8 @@ fn read_allowance(reader: csv.Reader, place: Place) -> Seconds {
 pub fn Histories.tickets(self) -> List<Ticket> { @rows.map((id, rows) => assemble(id, rows)) }
 
 fn assemble(id: Str, rows: [Row]) -> Ticket {
+  require not rows.is_empty()
+
   // Rows with the same time stay in the order in which they were read, after the opening.
   in_order = rows.sorted_by(row => (row.at.to_parts(), row.entry is :change(_)))
   first = in_order[0]

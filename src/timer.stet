@@ -1,7 +1,7 @@
 // Replays a ticket's history, to find the time that it has used by some moment, and its deadline.
 import ./calendar
 import ./ticket { Event, Standing, Ticket, is_stopped_after }
-import ./times { Instant, Seconds, last_instant }
+import ./times { Instant, Seconds, first_instant, last_instant }
 
 pub type Deadline =
   | reached(Instant)
@@ -10,10 +10,12 @@ pub type Deadline =
   | after_year_9999
   | met  // The ticket was resolved with time to spare.
 
+type TimeLeft = Int where it >= first_instant - last_instant
+
 pub data Reading {
   standing: Standing,
   used: Seconds,
-  left: Int,  // This is negative once the ticket is late.
+  left: TimeLeft,  // This is negative once the ticket is late.
   is_late: Bool,
   deadline: Deadline,
 }
