@@ -4,8 +4,8 @@ import time
 import unicode
 import ./calendar { Calendar }
 import ./calendar_file { Calendars }
-import ./mistake { Place }
-import ./ticket { Change, Event, Standing, Ticket }
+import ./mistake { Mistake, Place }
+import ./ticket { Change, Event, Standing, Ticket, is_held_for, is_resolved_after }
 import ./times { Seconds }
 
 type Column = ticket | time | event | calendar | allowance | reason
@@ -110,19 +110,95 @@ fn read_allowance(cells: Cells, place: Place) -> Seconds {
 }
 
 // Returns the tickets in the order of their first rows.
-pub fn Histories.tickets(self) -> List<Ticket> { @rows.map((id, rows) => assemble(id, rows)) }
+pub fn Histories.tickets(self) -> List<Ticket> {
+  claim succeeds == every _, rows in @rows { makes_sense(in_time_order(rows)) }
+  claim if succeeds {
+    result.size == @rows.size and every index, entry in @rows.entry_list() {
+      is_ticket_of(result[index], entry.key, in_time_order(entry.value))
+    }
+  }
+
+  @rows.map((id, rows) => assemble(id, rows))
+}
+
+// A history is one ticket's rows, in time order. Each row but the opening is an event.
+spec fn events_of(history: [Row]) -> [Event] {
+  last = history.last() else return []
+  earlier = events_of(history[..history.size - 1])
+  :change(change) = last.entry else return earlier
+  earlier + [Event { at: last.at.to_parts().0, change }]
+}
+
+spec fn can_follow(row: Row, earlier: [Row]) -> Bool {
+  :change(change) = row.entry else return earlier.is_empty()
+  events = events_of(earlier)
+  not earlier.is_empty() and match change {
+    :hold(reason) => not is_held_for(events, reason)
+    :release(reason) => is_held_for(events, reason)
+    :move(_) => true
+    :resolve => not is_resolved_after(events)
+    :reopen => is_resolved_after(events)
+  }
+}
+
+spec fn makes_sense(history: [Row]) -> Bool {
+  every index, row in history { can_follow(row, history[..index]) }
+}
+
+spec fn is_ticket_of(ticket: Ticket, id: Str, history: [Row]) -> Bool {
+  first = history.first() else return false
+  :opening(calendar, allowance) = first.entry else return false
+  ticket.id == id
+    and ticket.opened == first.at.to_parts().0
+    and ticket.first_calendar == calendar
+    and ticket.allowance == allowance
+    and ticket.events == events_of(history)
+}
+
+spec fn comes_before(a: Row, b: Row) -> Bool {
+  (a_seconds, a_nanos) = a.at.to_parts()
+  (b_seconds, b_nanos) = b.at.to_parts()
+  gap = (b_seconds - a_seconds) * 1_000_000_000 + b_nanos - a_nanos
+  gap > 0 or (gap == 0 and a.entry is :opening(_, _) and b.entry is :change(_))
+}
+
+// Rows with the same time stay in the order in which they were read, after the opening.
+fn in_time_order(rows: [Row]) -> List<Row> {
+  claim is_permutation(result, rows)
+  claim result.sorted((a, b) => comes_before(a, b))
+  claim keeps_ties(result, rows, (a, b) => comes_before(a, b))
+
+  rows.sorted_by(row => (row.at.to_parts(), row.entry is :change(_)))
+}
 
 fn assemble(id: Str, rows: [Row]) -> Ticket {
   require not rows.is_empty()
+  spec history = in_time_order(rows)
+  claim succeeds == makes_sense(history)
+  claim if succeeds { is_ticket_of(result, id, history) }
 
-  // Rows with the same time stay in the order in which they were read, after the opening.
-  in_order = rows.sorted_by(row => (row.at.to_parts(), row.entry is :change(_)))
+  // No row is lost, and none is counted twice.
+  claim if succeeds { 1 + result.events.size == rows.size }
+
+  // The mistake names the first row that makes no sense.
+  claim if fails Mistake { place, .. } {
+    any index, row in history {
+      row.place == place and makes_sense(history[..index]) and not can_follow(row, history[..index])
+    }
+  }
+
+  in_order = in_time_order(rows)
   first = in_order[0]
   :opening(first_calendar, allowance) =
     first.entry else fail first.place.mistake("{id} hasn't been opened by then")
 
   var standing = Standing { calendar: first_calendar }, events = List<Event>()
-  for row in in_order[1..] {
+  for index in 1..in_order.size {
+    invariant makes_sense(in_order[..index]) and events == events_of(in_order[..index])
+    invariant events.size == index - 1
+    invariant standing.follows(first_calendar, events)
+
+    row = in_order[index]
     :change(change) =
       row.entry else fail row.place.mistake("{id} was already opened at {first.place.describe()}")
     if objection(standing, change) is some(why) { fail row.place.mistake("{id} {why}") }
