@@ -13,7 +13,7 @@ pub fn report(tickets: [Ticket], now: Instant) -> Text {
     if ticket.opened > now { continue }
     reading = timer.read_timer(ticket, now)
     if reading.is_late { late += 1 }
-    rows.push(cells(ticket, reading, now))
+    rows.push(cells(ticket.id, reading, now))
   }
 
   shown = rows.size - 1
@@ -25,9 +25,9 @@ pub fn report(tickets: [Ticket], now: Instant) -> Text {
   "{unicode.format_table(rows, [:left, :left, :right, :right])}\n{summary}.\n"
 }
 
-fn cells(ticket: Ticket, reading: Reading, now: Instant) -> List<Text> {
+fn cells(id: Str, reading: Reading, now: Instant) -> List<Text> {
   [
-    ticket.id,
+    id,
     reading.standing.calendar.name,
     format_length(reading.used),
     if reading.left < 0 { "-{format_length(-reading.left)}" } else { format_length(reading.left) },
@@ -57,4 +57,26 @@ fn describe_clock(standing: Standing, now: Instant) -> Text {
   }
 
   if standing.calendar.is_open_at(now) { "running" } else { "out of hours" }
+}
+
+// What happens after `now` changes no cell of a ticket's row.
+pub proof fn later_events_keep_row(a: Ticket, b: Ticket, now: Instant) {
+  require a.opened <= now and a.agrees_until(b, now)
+  claim cells(a.id, timer.read_timer(a, now), now) == cells(b.id, timer.read_timer(b, now), now)
+
+  timer.later_events_keep_reading(a, b, now)
+  same_clock(timer.read_timer(a, now).standing, timer.read_timer(b, now).standing, now)
+}
+
+proof fn same_clock(a: Standing, b: Standing, now: Instant) {
+  require a == b
+  claim describe_clock(a, now) == describe_clock(b, now)
+
+  (first, second) = (a.holds.keys().sorted(), b.holds.keys().sorted())
+  prove first.all_distinct(x => x) and second.all_distinct(x => x)
+  prove every reason in first { a.holds.has(reason) }
+  prove every reason in second { b.holds.has(reason) }
+  prove every reason in first { b.holds.keys().has(reason) }
+  prove every reason in second { a.holds.keys().has(reason) }
+  same_members_sorted(first, second, (x, y) => x < y)
 }

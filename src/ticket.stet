@@ -66,6 +66,15 @@ pub spec fn Ticket.runs_out_at(self, moment: Int) -> Bool {
     and (moment == @opened or @used_by(moment - 1) < @allowance)
 }
 
+// Whether the two histories are the same up to `now`. After it, each may have any events, or none.
+pub spec fn Ticket.agrees_until(self, other: Ticket, now: Int) -> Bool {
+  @id == other.id
+    and @opened == other.opened
+    and @first_calendar == other.first_calendar
+    and @allowance == other.allowance
+    and @events_by(now) == other.events_by(now)
+}
+
 // Where a ticket stands between two events.
 pub data Standing {
   calendar: Frozen<Calendar>,

@@ -146,6 +146,72 @@ pub proof fn events_keep_time_used(before: Ticket, after: Ticket, event: Event, 
   }
 }
 
+// What happens after `now` changes nothing in the reading, not even the deadline.
+pub proof fn later_events_keep_reading(a: Ticket, b: Ticket, now: Instant) {
+  require a.opened <= now and a.agrees_until(b, now)
+  claim read_timer(a, now) == read_timer(b, now)
+
+  (first, second) = (read_timer(a, now), read_timer(b, now))
+  used_by_agrees(a, b, now, now)
+  prove first.standing == second.standing
+  if first.deadline is :reached(x) and second.deadline is :reached(y) {
+    used_by_agrees(a, b, now, y)
+    used_by_agrees(a, b, now, y - 1)
+    ticket_runs_out_once(a, x, y)
+  }
+
+  if first.deadline is :ahead(x) | :if_resumed(x) {
+    calendar.counts_add_up(first.standing.calendar, now, x, last_instant)
+    if second.deadline is :ahead(y) | :if_resumed(y) {
+      calendar_runs_out_once(first.standing.calendar, now, first.left, x, y)
+    }
+  }
+
+  if second.deadline is :ahead(y) | :if_resumed(y) {
+    calendar.counts_add_up(first.standing.calendar, now, y, last_instant)
+  }
+}
+
+proof fn used_by_agrees(a: Ticket, b: Ticket, now: Int, moment: Int) {
+  require a.agrees_until(b, now) and moment <= now
+  decreases moment - a.opened
+  claim a.used_by(moment) == b.used_by(moment)
+
+  if a.opened < moment {
+    used_by_agrees(a, b, now, moment - 1)
+    filter_twice(a.events, moment - 1, now)
+    filter_twice(b.events, moment - 1, now)
+    prove a.events_by(moment - 1) == b.events_by(moment - 1)
+  }
+}
+
+proof fn filter_twice(events: [Event], second: Int, now: Int) {
+  require second <= now
+  claim events.filter(event => event.at <= second)
+    == events.filter(event => event.at <= now).filter(event => event.at <= second)
+}
+
+proof fn ticket_runs_out_once(ticket: Ticket, x: Int, y: Int) {
+  require ticket.runs_out_at(x) and ticket.runs_out_at(y)
+  claim x == y
+
+  if x < y { used_by_grows(ticket, x, y - 1) }
+  if y < x { used_by_grows(ticket, y, x - 1) }
+}
+
+proof fn used_by_grows(ticket: Ticket, from: Int, to: Int) {
+  require ticket.opened <= from <= to
+  claim ticket.used_by(from) <= ticket.used_by(to)
+}
+
+proof fn calendar_runs_out_once(hours: calendar.Calendar, from: Int, length: Int, x: Int, y: Int) {
+  require hours.runs_out_at(from, length, x) and hours.runs_out_at(from, length, y)
+  claim x == y
+
+  if x < y { calendar.counts_add_up(hours, from, x, y - 1) }
+  if y < x { calendar.counts_add_up(hours, from, y, x - 1) }
+}
+
 proof fn forecast_comes_true(ticket: Ticket, standing: Standing, now: Int, moment: Int) {
   require ticket.opened <= now < moment and not standing.is_stopped()
   require standing.follows(ticket.first_calendar, ticket.events_by(now))
