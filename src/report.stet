@@ -8,14 +8,7 @@ import ./times { Instant, format_length }
 const headings: List<Text> = ["Ticket", "Calendar", "Used", "Left", "Late", "Deadline", "Clock"]
 
 pub fn report(tickets: [Ticket], now: Instant) -> Text {
-  var rows: List<List<Text>> = [headings], late = 0
-  for ticket in tickets {
-    if ticket.opened > now { continue }
-    reading = timer.read_timer(ticket, now)
-    if reading.is_late { late += 1 }
-    rows.push(cells(ticket.id, reading, now))
-  }
-
+  (rows, late) = tabulate(tickets, now)
   shown = rows.size - 1
   var summary = "At {times.format_instant(now, 0)}: {shown.with_noun("ticket", "tickets")}, {late.with_commas()} late"
   if shown < tickets.size {
@@ -23,6 +16,48 @@ pub fn report(tickets: [Ticket], now: Instant) -> Text {
   }
 
   "{unicode.format_table(rows, [:left, :left, :right, :right])}\n{summary}.\n"
+}
+
+spec fn opened_by(tickets: [Ticket], now: Int) -> [Ticket] {
+  tickets.filter(ticket => ticket.opened <= now)
+}
+
+spec fn is_overdue(ticket: Ticket, now: Int) -> Bool { ticket.used_by(now) > ticket.allowance }
+
+// Returns the table's rows, headings first, and the number of late tickets.
+fn tabulate(tickets: [Ticket], now: Instant) -> (List<List<Text>>, Size) {
+  spec listed = opened_by(tickets, now)
+  claim result.0.size == 1 + listed.size
+  claim every index, ticket in listed {
+    result.0[1 + index] == cells(ticket.id, timer.read_timer(ticket, now), now)
+  }
+
+  // No ticket is called late unless it is, and no late ticket is missed.
+  claim every index, ticket in listed {
+    result.0[1 + index] is [id, _, _, _, verdict, _, _]
+      and id == ticket.id
+      and verdict == if is_overdue(ticket, now) { "LATE" } else { "no" }
+  }
+
+  claim result.1 == listed.count(ticket => is_overdue(ticket, now))
+
+  var rows: List<List<Text>> = [headings], late = 0
+  for done, ticket in tickets {
+    spec so_far = opened_by(tickets[..done], now)
+
+    invariant rows.size == 1 + so_far.size
+    invariant late == so_far.count(earlier => is_overdue(earlier, now))
+    invariant every index, earlier in so_far {
+      rows[1 + index] == cells(earlier.id, timer.read_timer(earlier, now), now)
+    }
+
+    if ticket.opened > now { continue }
+    reading = timer.read_timer(ticket, now)
+    if reading.is_late { late += 1 }
+    rows.push(cells(ticket.id, reading, now))
+  }
+
+  (rows, late)
 }
 
 fn cells(id: Str, reading: Reading, now: Instant) -> List<Text> {
