@@ -1,11 +1,15 @@
 // Compares the whole path, from the files' text to the report's, with a slow model of the spec.
-// The model steps through time in ticks of half an hour, and calls none of the program's code.
-import time
+// The model steps through time in ticks of half an hour, which it cuts short at any event. It calls
+// none of the program's code.
+import random
+import ./exports {
+  Action, History, Sketch, TickOfDay, clock_text, moment_of, offset_text, tick_length,
+}
 import ./calendar_file { Calendars }
 import ./ticket_file { Histories }
 
 type Tick = Int where 0 <= it <= 500
-type TickOfDay = Int where 0 <= it < 48
+type OddSeconds = Int where 0 <= it < tick_length
 type OffsetTicks = Int where -47 <= it <= 47
 type DayOfWeek = Int where 0 <= it < 7
 type DayOfMonth = Int where 3 <= it <= 20
@@ -21,35 +25,24 @@ data Region {
   changes: Map<Tick, OffsetTicks>,
 }
 
-// Each step turns something on if it's off, and off if it's on.
-type Action = customer | supplier | region | resolution
-data Step { wait: TickOfDay, action: Action }
-
-// Tick 0 is the start of Monday, January 4, 2027, in universal time.
-fn moment_of(tick: Int) -> Moment { Moment.from_seconds(1_799_020_800 + tick * 1800) }
-
-fn clock_text(ticks: Int) -> Text { "{(ticks / 2).zero_pad(2)}:{(ticks % 2 * 30).zero_pad(2)}" }
-
-fn offset_text(ticks: Int) -> Text {
-  "{if ticks < 0 { "-" } else { "+" }}{clock_text(ticks.abs())}"
-}
-
-fn length_text(ticks: Int) -> Text {
-  "{if ticks < 0 { "-" } else { "" }}{ticks.abs() / 2}:{(ticks.abs() % 2 * 30).zero_pad(2)}:00"
+fn length_text(seconds: Int) -> Text {
+  (minutes, odd) = (seconds.abs() / 60, seconds.abs() % 60)
+  "{if seconds < 0 { "-" } else { "" }}{minutes / 60}:{(minutes % 60).zero_pad(2)}:{odd.zero_pad(2)}"
 }
 
 fn Region.spans(self) -> List<Span> { @more_spans + [@first_span] }
 
 fn Region.file_text(self, name: Str) -> Text {
-  var text = "calendar {name}\noffset {offset_text(@first_offset)}\n"
+  var text = "calendar {name}\noffset {offset_text(@first_offset * tick_length)}\n"
   for span in @spans() {
     day = ["mon", "tue", "wed", "thu", "fri", "sat", "sun"][span.day]
-    text.add("hours {day} {clock_text(span.start)}-{clock_text((span.start + span.length) % 48)}\n")
+    (start, end) = (span.start * tick_length, (span.start + span.length) % 48 * tick_length)
+    text.add("hours {day} {clock_text(start)}-{clock_text(end)}\n")
   }
 
   for day in @holidays { text.add("holiday 2027-01-{day.zero_pad(2)}\n") }
   for tick, offset in @changes {
-    text.add("offset {offset_text(offset)} from {moment_of(tick)}\n")
+    text.add("offset {offset_text(offset * tick_length)} from {moment_of(tick * tick_length)}\n")
   }
 
   text
@@ -60,7 +53,8 @@ fn Region.offset(self, tick: Int) -> Int {
   @changes[latest]
 }
 
-fn Region.is_working(self, tick: Int) -> Bool {
+fn Region.is_working(self, second: Int) -> Bool {
+  tick = second / tick_length
   local = tick + @offset(tick)
   if @holidays.any(day => day == 4 + local.floor_div(48)) { return false }
   weekday = local.floor_div(48).floor_mod(7)
@@ -71,68 +65,48 @@ fn Region.is_working(self, tick: Int) -> Bool {
   })
 }
 
-fn Region.local_text(self, tick: Int) -> Text {
-  offset = @offset(tick)
-  suffix = if offset == 0 { "Z" } else { offset_text(offset) }
-  "{time.date(moment_of(tick + offset))} {clock_text((tick + offset).floor_mod(48))}:00{suffix}"
+fn Region.local_text(self, second: Int) -> Text {
+  exports.time_text(second, @offset(second / tick_length) * tick_length)
 }
 
-fn history_text(opened: Int, allowance: Int, steps: [Step]) -> Text {
-  var text = "ticket,time,event,calendar,allowance,reason\n", tick = opened
-  text.add("T,{moment_of(opened)},open,home,{allowance * 30}m,\n")
-  for index, step in steps {
-    tick += step.wait
-    turns_on = steps[..index].count(earlier => earlier.action == step.action) % 2 == 0
-    details = match step.action {
-      :customer | :supplier => "{if turns_on { "hold" } else { "release" }},,,{step.action.name}"
-      :region => "move,{if turns_on { "away" } else { "home" }},,"
-      :resolution => "{if turns_on { "resolve" } else { "reopen" }},,,"
+fn is_on(history: History, action: Action, second: Int) -> Bool {
+  history.toggles.count(toggle => toggle.at <= second and toggle.action == action) % 2 == 1
+}
+
+fn next_tick(second: Int) -> Int { (second / tick_length + 1) * tick_length }
+
+// Returns the row, and whether the ticket is late.
+fn expected_row(home: Region, away: Region, history: History, now: Int) -> (Text, Bool) {
+  allowance = history.allowance
+  var used = 0, runs_out = history.opened, second = history.opened
+  while second < now {
+    next_event = history.toggles.first_where(toggle => toggle.at > second)?.at else now
+    end = min(next_tick(second), min(next_event, now))
+    region = if is_on(history, :region, second) { away } else { home }
+    is_stopped =
+      [Action.customer, :supplier, :resolution].any(action => is_on(history, action, second))
+    if region.is_working(second) and not is_stopped {
+      if used < allowance { runs_out = second + allowance - used }
+      used += end - second
     }
 
-    text.add("T,{moment_of(tick)},{details}\n")
+    second = end
   }
 
-  text
-}
+  (name, region) = if is_on(history, :region, now) { ("away", away) } else { ("home", home) }
+  var left = allowance - used
+  while left > 0 {
+    if region.is_working(second) {
+      runs_out = second + left
+      left -= next_tick(second) - second
+    }
 
-// `elapsed` counts from the ticket's opening.
-fn is_on(steps: [Step], action: Action, elapsed: Int) -> Bool {
-  var tick = 0, toggles = 0
-  for step in steps {
-    tick += step.wait
-    if tick <= elapsed and step.action == action { toggles += 1 }
+    second = next_tick(second)
   }
 
-  toggles % 2 == 1
-}
-
-fn expected_row(
-  home: Region,
-  away: Region,
-  opened: Int,
-  allowance: Int,
-  steps: [Step],
-  now: Int,
-) -> Text {
-  var counted = List<Int>()
-  for tick in opened..now {
-    region = if is_on(steps, :region, tick - opened) { away } else { home }
-    is_stopped =
-      [Action.customer, :supplier, :resolution].any(action => is_on(steps, action, tick - opened))
-    if region.is_working(tick) and not is_stopped { counted.push(tick) }
-  }
-
-  used = counted.size
-  (name, region) = if is_on(steps, :region, now - opened) { ("away", away) } else { ("home", home) }
-  var future = now
-  while counted.size < allowance {
-    if region.is_working(future) { counted.push(future) }
-    future += 1
-  }
-
-  is_resolved = is_on(steps, :resolution, now - opened)
-  holds = [Action.customer, :supplier].filter(action => is_on(steps, action, now - opened))
-  var deadline = region.local_text(if allowance == 0 { opened } else { counted[allowance - 1] + 1 })
+  is_resolved = is_on(history, :resolution, now)
+  holds = [Action.customer, :supplier].filter(action => is_on(history, action, now))
+  var deadline = region.local_text(runs_out)
   if used < allowance and holds.size > 0 { deadline.add(" if resumed now") }
   if used < allowance and is_resolved { deadline = "met" }
 
@@ -143,22 +117,55 @@ fn expected_row(
 
   if is_resolved { clock = "resolved" }
 
+  figures = "{length_text(used)} {length_text(allowance - used)}"
   late = if used > allowance { "LATE" } else { "no" }
-  "T {name} {length_text(used)} {length_text(allowance - used)} {late} {deadline} {clock}"
+  ("{history.id} {name} {figures} {late} {deadline} {clock}", used > allowance)
 }
 
-test "the report matches a model that looks at every half hour" (
+// The lines have one space between words.
+fn expected_report(home: Region, away: Region, histories: [History], now: Int) -> List<Text> {
+  rows = histories
+    .filter(history => history.opened <= now)
+    .map(history => expected_row(home, away, history, now))
+  listed = if rows.size == 1 { "1 ticket" } else { "{rows.size} tickets" }
+  unopened = histories.size - rows.size
+  others = if unopened == 0 { "" } else { ", and {unopened} more not yet opened" }
+  summary = "At {exports.time_text(now, 0)}: {listed}, {rows.count(row => row.1)} late{others}."
+  var lines: List<Text> = ["Ticket Calendar Used Left Late Deadline Clock"]
+  lines + rows.map(row => row.0) + ["", summary]
+}
+
+type Sketches = List<Sketch> where 1 <= it.size <= 6
+
+test "the report matches a model, for tickets that are mixed up in several files" (
   home: Region,
   away: Region,
-  opened: TickOfDay,
-  allowance: TickOfDay,
-  steps: List<Step>,
+  sketches: Sketches,
   elapsed: Tick,
+  odd: OddSeconds,
+  seed: u64,
 ) {
-  var calendars: Calendars = Map(), histories = Histories.new()
+  has_odd_seconds = each(false, true)
+  var rng = random.new(seed)
+  histories = List.filled_by(sketches.size, n => sketches[n].history("T{n}", has_odd_seconds))
+  records = exports.mixed_records(histories, edit rng)
+
+  var calendars: Calendars = Map(), read = Histories.new()
   calendar_file.add_calendars(edit calendars, "c", home.file_text("home") + away.file_text("away"))
-  histories.add_file(calendars, "t", history_text(opened, allowance, steps))
-  now = opened + elapsed
-  row = report(histories.tickets(), moment_of(now).seconds()).lines()[1].words().list().join(" ")
-  expect row == expected_row(home, away, opened, allowance, steps, now)
+  for file in exports.export_files(records, edit rng) {
+    read.add_file(calendars, file.name, file.text)
+  }
+
+  tickets = read.tickets()
+  listed =
+    histories.sorted_by(history => records.find_where(record => record.id == history.id) else 0)
+
+  // Besides any moment at all, this tries the second of one event, and the second before it.
+  event = records[rng.below(records.size)].at
+  later = histories[0].opened + elapsed * tick_length + if has_odd_seconds { odd } else { 0 }
+  for now in [later, event, max(event - 1, 0)] {
+    lines = report(tickets, moment_of(now).seconds()).lines()
+    expect lines.map(line => line.words().list().join(" "))
+      == expected_report(home, away, listed, now)
+  }
 }

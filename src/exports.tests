@@ -1,0 +1,145 @@
+// Generated ticket histories, and the untidy files that a help desk might export them to. Nothing
+// here calls the program's code. Times are seconds since Monday, January 4, 2027 began.
+import random { Rng }
+import time
+
+pub const tick_length = 1800
+
+pub type TickOfDay = Int where 0 <= it < 48
+type OddSeconds = Int where 0 <= it < tick_length
+
+pub data Delay { ticks: TickOfDay, odd: OddSeconds }
+
+// Each step turns something on if it's off, and off if it's on.
+pub type Action = customer | supplier | region | resolution
+pub data Step { wait: Delay, action: Action }
+
+// What's generated for a ticket.
+pub data Sketch { opened: Delay, allowance: Delay, steps: List<Step> }
+
+pub data Toggle { at: Int, action: Action }
+pub data History { id: Text, opened: Int, allowance: Int, toggles: List<Toggle> }
+
+// Without odd seconds, events often fall together, or just as a calendar opens or closes.
+pub fn Delay.seconds(self, has_odd_seconds: Bool) -> Int {
+  @ticks * tick_length + if has_odd_seconds { @odd } else { 0 }
+}
+
+pub fn Sketch.history(self, id: Str, has_odd_seconds: Bool) -> History {
+  opened = @opened.seconds(has_odd_seconds)
+  var at = opened, toggles = List<Toggle>()
+  for step in @steps {
+    at += step.wait.seconds(has_odd_seconds)
+    toggles.push(Toggle { at, action: step.action })
+  }
+
+  History { id, opened, allowance: @allowance.seconds(has_odd_seconds), toggles }
+}
+
+pub fn moment_of(second: Int) -> Moment { Moment.from_seconds(1_799_020_800 + second) }
+
+// Writes HH:MM.
+pub fn clock_text(seconds: Int) -> Text {
+  "{(seconds / 3600).zero_pad(2)}:{(seconds / 60 % 60).zero_pad(2)}"
+}
+
+pub fn offset_text(seconds: Int) -> Text {
+  "{if seconds < 0 { "-" } else { "+" }}{clock_text(seconds.abs())}"
+}
+
+// Writes what a clock with this offset shows, with a space after the date.
+pub fn time_text(second: Int, offset: Int, fraction: Str = "") -> Text {
+  local = second + offset
+  clock = "{clock_text(local.floor_mod(86_400))}:{local.floor_mod(60).zero_pad(2)}{fraction}"
+  "{time.date(moment_of(local))} {clock}{if offset == 0 { "Z" } else { offset_text(offset) }}"
+}
+
+pub data Record {
+  id: Text,
+  at: Int,
+  fraction: Text = "",
+  event: Text,
+  calendar: Text = "",
+  allowance: Text = "",
+  reason: Text = "",
+}
+
+fn History.records(self, has_fractions: Bool) -> List<Record> {
+  allowance = "{@allowance / 3600}h{@allowance / 60 % 60}m{@allowance % 60}s"
+  var records: List<Record> = [
+    Record { id: @id, at: @opened, event: "open", calendar: "home", allowance },
+  ]
+  for index, toggle in @toggles {
+    turns_on = @toggles[..index].count(earlier => earlier.action == toggle.action) % 2 == 0
+    fraction = if has_fractions { ".{index.zero_pad(6)}" } else { "" }
+    blank = Record { id: @id, at: toggle.at, fraction, event: "" }
+    records.push(match toggle.action {
+      :customer | :supplier => Record {
+        ..blank,
+        event: if turns_on { "hold" } else { "release" },
+        reason: toggle.action.name,
+      }
+      :region => Record { ..blank, event: "move", calendar: if turns_on { "away" } else { "home" } }
+      :resolution => Record { ..blank, event: if turns_on { "resolve" } else { "reopen" } }
+    })
+  }
+
+  records
+}
+
+// Whether only the order of the rows can say which of the two happened first.
+fn Record.ties_with(self, other: Record) -> Bool {
+  (@id, @at, @fraction, @event == "open")
+    == (other.id, other.at, other.fraction, other.event == "open")
+}
+
+// Returns all the tickets' records in any order, except that those which tie keep theirs.
+pub fn mixed_records(histories: [History], edit rng: Rng) -> List<Record> {
+  var left = List<Record>(), mixed = List<Record>()
+  for history in histories { left.append(history.records(rng.below(2) == 0)) }
+  while not left.is_empty() {
+    chosen = left[rng.below(left.size)]
+    first = left.find_where(record => record.ties_with(chosen)) else panic("it ties with itself")
+    mixed.push(left.remove(first))
+  }
+
+  mixed
+}
+
+fn Record.cell(self, column: Str, edit rng: Rng) -> Text {
+  match column {
+    "ticket" => @id
+    "time" => {
+      text = time_text(@at, (rng.below(2879) - 1439) * 60, @fraction)
+      if rng.below(2) == 0 { text.replace(" ", "T") } else { text }
+    }
+    "event" => @event
+    "calendar" => @calendar
+    "allowance" => @allowance
+    "reason" => @reason
+    else => ["", "café", "\"one, \"\"two\"\"\nthree\""][rng.below(3)]
+  }
+}
+
+// `lines` has the line on which each of the file's records starts.
+pub data File { name: Text, text: Text, lines: List<Int> }
+
+fn export_file(name: Str, records: [Record], edit rng: Rng) -> File {
+  var columns = ["ticket", "time", "event", "calendar", "allowance", "reason", "note"]
+  rng.shuffle(edit columns)
+  line_end = ["\n", "\r\n"][rng.below(2)]
+  var text = "{["", "\u{feff}", "\n"][rng.below(3)]}{columns.join(",")}", lines = List<Int>()
+  for record in records {
+    text.add(line_end.repeat(1 + rng.below(2)))
+    lines.push(1 + text.count("\n"))
+    text.add(columns.map(column => record.cell(column, edit rng)).join(","))
+  }
+
+  File { name, text: text + line_end.repeat(rng.below(2)), lines }
+}
+
+// Cuts the records into three files, any of which may have none. Each has its own layout.
+pub fn export_files(records: [Record], edit rng: Rng) -> List<File> {
+  cuts = [0, rng.below(records.size + 1), rng.below(records.size + 1), records.size].sorted()
+  List.filled_by(3, n => export_file("t{n}", records[cuts[n]..cuts[n + 1]], edit rng))
+}
