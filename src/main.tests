@@ -102,44 +102,49 @@ test "a reader that goes away ends the tool with 141" with scenarios {
 }
 
 // Changes one byte, or cuts the file off there.
-fn damaged(original: [u8], position: u16, new_byte: u8?) -> Text {
+fn damaged(original: [u8], index: Size, new_byte: u8?) -> List<u8> {
   var bytes = copy original
-  index = Int(position) % bytes.size
   if new_byte is some(byte) { bytes[index] = byte } else { bytes.truncate(index) }
-  bytes.utf8_lossy()
+  bytes
 }
 
-fn report_or_mistake(calendar_text: Str, ticket_text: Str, now: Instant) -> Text {
+fn report_or_mistake(calendar_bytes: [u8], ticket_bytes: [u8], now: Instant) -> Mistake? {
   var calendars: Calendars = Map(), histories = Histories.new()
   {
-    calendar_file.add_calendars(edit calendars, "c", calendar_text)
-    histories.add_file(calendars, "t", ticket_text)
-    report.report(histories.tickets(), now)
+    calendar_file.add_calendars(edit calendars, "c", calendar_bytes)
+    histories.add_file(calendars, "t", ticket_bytes)
+    _ = report.report(histories.tickets(), now)
   } catch found {
-    found.describe()
+    return found
   }
+
+  none
 }
 
-test "damaged input neither crashes nor hangs the program" (
+test "damaged input gets a report or a line of the file, and never a crash or a hang" (
   in_calendars: Bool,
   position: u16,
   new_byte: u8?,
   now: Instant,
 ) {
-  calendars = if in_calendars {
-    damaged(example_calendars, position, new_byte)
-  } else {
-    example_calendars.utf8_lossy()
-  }
+  original = if in_calendars { example_calendars } else { example_tickets }
+  index = Int(position) % original.size
+  changed = damaged(original, index, new_byte)
+  calendars = if in_calendars { changed[..] } else { example_calendars }
+  tickets = if in_calendars { example_tickets } else { changed[..] }
 
-  tickets = if in_calendars {
-    example_tickets.utf8_lossy()
-  } else {
-    damaged(example_tickets, position, new_byte)
-  }
-
-  _ = tasks.isolated(
+  outcome = tasks.isolated(
     limits: tasks.Limits { cpu: :total(1s), memory: 1 << 28 },
-    () => report_or_mistake(calendars, tickets, now).size,
+    () => report_or_mistake(calendars, tickets, now),
   )
+  if outcome is some(found) {
+    named = if found.place.file == "c" { calendars } else { tickets }
+    expect 1 <= found.place.line <= named.split('\n').count()
+  }
+
+  // The examples are ASCII, so one byte from outside it is never UTF-8.
+  if new_byte is some(byte) and byte >= 0x80 {
+    expect outcome?.place.file == if in_calendars { "c" } else { "t" }
+    expect outcome?.place.line == original[..index].split('\n').count()
+  }
 }

@@ -1,0 +1,118 @@
+// Puts one mistake into good files, and expects its very line to be named.
+import random
+import ./calendar_file { Calendars }
+import ./exports { Record, Sketch }
+import ./ticket_file { Histories }
+
+// Names and reasons can be any text, so each is written as _, which the test leaves alone.
+const good_calendars = """
+  calendar _
+  hours mon-fri,sun 09:00-12:30 22:00-06:00
+  holiday 2027-03-26 2027-03-29
+  offset -03:30
+  offset +01:00 from 2027-03-28T01:00:30Z
+  """
+
+const good_tickets = """
+  ticket,time,event,calendar,allowance,reason
+  _,2027-03-24T09:00Z,open,_,7h30m15s,
+  _,2027-03-24 20:00:05+05:45,move,_,,
+  _,2027-03-25T09:00:00.25-08:00,hold,,,_
+  _,2027-03-26T09:00Z,release,,,_
+  _,2027-03-27T09:00Z,resolve,,,
+  _,2027-03-28T09:00Z,reopen,,,
+  """
+
+fn place_of_mistake(calendar_bytes: [u8], ticket_files: [(Text, List<u8>)]) -> Place? {
+  var calendars: Calendars = Map(), histories = Histories.new()
+  {
+    calendar_file.add_calendars(edit calendars, "c", calendar_bytes)
+    for (name, contents) in ticket_files { histories.add_file(calendars, name, contents) }
+    _ = histories.tickets()
+  } catch found {
+    return found.place
+  }
+
+  none
+}
+
+expect place_of_mistake(good_calendars, [("t", copy good_tickets.bytes)]) is none
+
+test "a stray byte anywhere outside a name is refused, on its own line" {
+  stray: u8 = each('?', '"', 0, 0xe9)
+  file = each("c", "t")
+  original = if file == "c" { good_calendars } else { good_tickets }
+  for index, byte in original.bytes {
+    if byte == '_' { continue }
+    var damaged = copy original.bytes
+    damaged[index] = stray
+    found = if file == "c" {
+      place_of_mistake(damaged, [("t", copy good_tickets.bytes)])
+    } else {
+      place_of_mistake(good_calendars, [("t", damaged)])
+    }
+
+    expect found == Place { file, line: 1 + original.bytes[..index].count(b => b == '\n') }
+  }
+}
+
+type Slip =
+  | no_ticket
+  | unknown_event
+  | unknown_calendar
+  | unused_cell
+  | extra_cell
+  | latin_1
+  | never_opened
+  | before_opening
+  | second_opening
+  | never_held
+
+// Makes a record that's wrong, for the ticket with this opening.
+fn Slip.record(self, opening: Record) -> Record {
+  later = Record { id: opening.id, at: opening.at + 1, event: "move", calendar: "home" }
+  match self {
+    :no_ticket => Record { ..later, id: "" }
+    :unknown_event => Record { ..later, event: "transfer" }
+    :unknown_calendar => Record { ..later, calendar: "Home" }
+    :unused_cell => Record { ..later, allowance: "1h" }
+    :extra_cell => Record { ..later, calendar: "home," }
+    :latin_1 => Record { ..later, event: "hold", calendar: "", reason: "caf~" }
+    :never_opened => Record { ..later, id: "other" }
+    :before_opening => Record { ..later, at: opening.at - 1 }
+    :second_opening => Record { ..opening, at: later.at }
+    :never_held => Record { ..later, event: "release", calendar: "", reason: "Customer" }
+  }
+}
+
+type Sketches = List<Sketch> where 1 <= it.size <= 4
+
+test "one wrong row among many is named by its file and line" (
+  sketches: Sketches,
+  slip: Slip,
+  seed: u64,
+) {
+  var rng = random.new(seed)
+  histories = List.filled_by(sketches.size, n => sketches[n].history("T{n}", true))
+  var records = exports.mixed_records(histories, edit rng)
+  opening = records.first_where(record => record.event == "open") else panic("there's a ticket")
+  wrong = slip.record(opening)
+  position = rng.below(records.size + 1)
+  records.insert(position, wrong)
+
+  files = exports.export_files(records, edit rng)
+  places = files.flat_map(file => file.lines.map(line => Place { file: file.name, line }))
+  contents = files.map(file => (file.name, file.text.bytes.replace("~", [0xe9])))
+  hours = "hours mon 09:00-17:00\noffset +00:00"
+  found = place_of_mistake("calendar home\n{hours}\ncalendar away\n{hours}", contents)
+
+  // A byte that isn't UTF-8 is named by the line that it's on, even in a row of several lines.
+  expected = if slip == :latin_1 {
+    file = files.first_where(file => file.text.has('~')) else panic("the row was written")
+    Place { file: file.name, line: 1 + file.text.cut('~').0.count("\n") }
+  } else {
+    places[position]
+  }
+
+  expect found == expected
+}
