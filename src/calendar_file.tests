@@ -1,3 +1,5 @@
+import random
+import ./mistake { Mistake }
 import ./samples { london }
 
 fn read_calendars(text: Str) -> Calendars {
@@ -35,6 +37,10 @@ expect parse_weekdays("sun-tue,thu") == [6, 0, 1, 3]
 expect parse_span("00:00-24:00") == (0, 1440)
 expect parse_span("18:00-00:00") == (1080, 360)
 
+test "hours and minutes have two digits each" {
+  expect parse_clock(each("9:00", "09:5", "009:00", "09:005", "+9:00", "09:00:00")) is none
+}
+
 test "a span needs two different times of day" {
   span = each("09:00", "9-17", "09:00-09:00", "24:00-06:00", "09:60-17:00", "09:00-24:01", "09:00-")
   expect parse_span(span) is none
@@ -68,3 +74,84 @@ test "a mistake is reported with its line" {
 }
 
 expect complaint("\nhours mon 09:00-17:00") == "c:2: expected `calendar NAME` first"
+
+test "a calendar can't be defined again in another file" {
+  text = "\ncalendar a\nhours mon 09:00-17:00\noffset +00:00"
+  var calendars = read_calendars(text)
+  expect add_calendars(edit calendars, "d", text) fails Mistake {
+    place: Place { file: "d", line: 2 },
+    ..,
+  }
+}
+
+// One `hours` line. A range of days may wrap around the week, and a span may pass midnight.
+data DayRange { first: DayOfWeek, more: DayOfWeek }
+
+data Span { start: MinuteOfDay, minutes: ShiftLength }
+  where start < minutes_per_day and (minutes < minutes_per_day or start == 0)
+
+data Hours { days: List<DayRange>, spans: List<Span> } where days.size > 0 and spans.size > 0
+
+fn clock_text(minutes: Int) -> Text { "{(minutes / 60).zero_pad(2)}:{(minutes % 60).zero_pad(2)}" }
+
+fn offset_text(minutes: Int) -> Text {
+  "{if minutes < 0 { "-" } else { "+" }}{clock_text(minutes.abs())}"
+}
+
+fn Hours.line(self) -> Text {
+  names = ["mon", "tue", "wed", "thu", "fri", "sat", "sun"]
+  days = @days.map(range => {
+    last = if range.more == 0 { "" } else { "-{names[(range.first + range.more) % 7]}" }
+    "{names[range.first]}{last}"
+  })
+
+  spans = @spans.map(span => {
+    end = span.start + span.minutes
+    "{clock_text(span.start)}-{clock_text(if end > 1440 { end - 1440 } else { end })}"
+  })
+
+  "hours {days.join(",")} {spans.join(" ")}"
+}
+
+// Returns each shift's start and length.
+fn Hours.shifts(self) -> List<(Int, Int)> {
+  var shifts = List<(Int, Int)>()
+  for range in @days {
+    for day in range.first..=range.first + range.more {
+      for span in @spans { shifts.push((day % 7 * 1440 + span.start, span.minutes)) }
+    }
+  }
+
+  shifts
+}
+
+type WeekOfHours = List<Hours> where 1 <= it.size <= 3
+type Day = Int where -719_528 <= it <= 2_932_896  // the years 0 to 9999, in days since 1970
+
+test "a calendar reads back to the minute, and its offsets to the second" (
+  week_of_hours: WeekOfHours,
+  holidays: List<Day>,
+  first_offset: time.Offset,
+  changes: Map<Instant, time.Offset>,
+  seed: u64,
+) {
+  var lines = week_of_hours.map(hours => hours.line())
+  lines.push("offset {offset_text(first_offset)}")
+  for day in holidays {
+    lines.push("holiday {time.date(Moment.from_seconds(day * 86_400))}")
+  }
+
+  for from, offset in changes {
+    lines.push("offset {offset_text(offset)} from {Moment.from_seconds(from)}")
+  }
+
+  var rng = random.new(seed)
+  rng.shuffle(edit lines)
+  calendar = read_calendars("calendar a\n{lines.join("\n")}")["a"]
+
+  expect calendar.week.shifts.map(shift => (Int(shift.start), Int(shift.minutes))).sorted()
+    == week_of_hours.flat_map(hours => hours.shifts()).sorted()
+  expect calendar.holidays.map(day => Int(day)) == holidays.map(day => Int(day)).sorted()
+  expect calendar.first_offset == first_offset
+  expect Map.of(calendar.offset_changes, change => (change.from, change.offset)) == changes
+}
