@@ -48,6 +48,19 @@ test "several files of each kind are read together" with scenarios {
   })
 }
 
+test "events at the same time apply in the order of the files" with scenarios {
+  with_tool(() => {
+    for name in ["london", "tokyo"] {
+      write_file(name, "{header}\nT-1,2027-03-25T14:00Z,move,{name},,")
+    }
+
+    for (first, last) in [("london", "tokyo"), ("tokyo", "london")] {
+      output = run_command("-c calendars tickets {first} {last} --at 2027-03-25T15:00Z").stdout
+      expect output.lines()[1].words().get(1) == last
+    }
+  })
+}
+
 test "a ticket's name can't forge a line of the report" with scenarios {
   with_tool(() => {
     write_file("odd", "{header}\n\"A\nB\u{1b}[2J\",2027-03-25T14:00Z,open,tokyo,99999999h,")

@@ -86,3 +86,37 @@ test "blank lines and line breaks in a cell count toward a mistake's line" {
   expect complaint("{before}\nB,2027-01-05T09:00Z,reopen,,,") == "t:8: B hasn't been opened by then"
   expect complaint("{before}\nA,\"\n{opening}\n") == "t:8: a quote isn't closed"
 }
+
+test "each event takes just its own cells" {
+  (event, own_cells) = each(
+    ("open", "tokyo,1h,"),
+    ("hold", ",,parts"),
+    ("release", ",,parts"),
+    ("move", "tokyo,,"),
+    ("resolve", ",,"),
+    ("reopen", ",,"),
+  )
+  cells = "{each("", "tokyo")},{each("", "1h")},{each("", "parts")}"
+  found = complaint("{header}\nA,2027-01-05T09:00Z,{event},{cells}")
+  expect found.starts_with("t:2: for `{event}`") == (cells != own_cells)
+}
+
+test "names and reasons keep their case, and lose any kind of space around them" {
+  tickets = read_tickets([
+    """
+      {header}
+      {opening}
+      a,2027-01-04T09:00Z,open,tokyo,1h,
+       , ,,\t,,
+      \u{a0}A\u{3000},2027-01-04T10:00Z,hold,,,Parts\u{a0}
+      A,2027-01-04T11:00Z,hold,,,parts
+      """,
+  ])
+  expect tickets.map(ticket => ticket.id) == ["A", "a"]
+  expect tickets[0].events.map(event => event.change) == [:hold("Parts"), :hold("parts")]
+}
+
+test "two columns can't have the same name, even if they aren't used" {
+  expect complaint("{header},note,Note") == "t:1: two columns have the same name"
+  expect complaint("{header},,") == "accepted"
+}

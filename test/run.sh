@@ -39,5 +39,10 @@ expect_text err 'tickets:1: expected `calendar NAME` first'
 expect_exit 2 "$PROGRAM" -c calendars missing
 expect_text err 'no such file or folder'
 
+if [ -c /dev/full ]; then
+  expect_exit 3 sh -c '"$PROGRAM" -c calendars tickets > /dev/full'
+  expect_text err 'the report is incomplete'
+fi
+
 expect_exit 0 "$PROGRAM" --help
 expect_text out usage
