@@ -39,12 +39,6 @@ proof fn utf8_by_lines(contents: [u8]) {
 
   end = contents.find_or_end('\n')
   if end < contents.size and every line in contents.parts('\n') { is_utf8(line) } {
-    (first, rest) = (contents[..end], contents[end + 1..])
-    prove contents.parts('\n') == [first] + rest.parts('\n')
-    utf8_by_lines(rest)
-    utf8_ascii(['\n'])
-    utf8_join(first, ['\n'])
-    utf8_join(first + ['\n'], rest)
-    prove contents == first + ['\n'] + rest
+    utf8_by_lines(contents[end + 1..])
   }
 }

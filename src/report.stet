@@ -103,14 +103,13 @@ pub proof fn later_events_keep_row(a: Ticket, b: Ticket, now: Instant) {
   same_clock(timer.read_timer(a, now).standing, timer.read_timer(b, now).standing, now)
 }
 
+// Equal sets may keep their items in different orders, but the reasons are shown sorted.
 proof fn same_clock(a: Standing, b: Standing, now: Instant) {
   require a == b
   claim describe_clock(a, now) == describe_clock(b, now)
 
   (first, second) = (a.holds.keys().sorted(), b.holds.keys().sorted())
   prove first.all_distinct(x => x) and second.all_distinct(x => x)
-  prove every reason in first { a.holds.has(reason) }
-  prove every reason in second { b.holds.has(reason) }
   prove every reason in first { b.holds.keys().has(reason) }
   prove every reason in second { a.holds.keys().has(reason) }
   same_members_sorted(first, second, (x, y) => x < y)

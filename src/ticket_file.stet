@@ -39,10 +39,9 @@ pub fn Histories.add_file(edit self, calendars: Calendars, file: Str, contents: 
       fail Place { file, line: reader.line }.mistake("the header has no `{missing.name}` column")
     }
 
+    // The header isn't empty, so the reader holds each row to its length.
     prove reader.names.has(Column.ticket.name)
     while reader.next() {
-      invariant reader.names.size > 0
-
       if reader.row.all(content => content.is_blank()) { continue }
       place = Place { file, line: reader.line }
       cells = Cells { reader }

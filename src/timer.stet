@@ -88,8 +88,10 @@ fn replay(ticket: Ticket, now: Instant) -> Timer {
   past = ticket.events.partition_point(event => event.at <= now)
   for index, event in ticket.events[..past] {
     invariant since == if index == 0 { ticket.opened } else { ticket.events[index - 1].at }
-    invariant timer.is_right_at(ticket, since)
     invariant timer.standing.follows(ticket.first_calendar, ticket.events[..index])
+
+    // The figures are right up to the last event that has been replayed.
+    invariant timer.is_right_at(ticket, since)
 
     timer.run(ticket, index, since, event.at)
     timer.standing.apply(event.change)
@@ -151,6 +153,7 @@ pub proof fn later_events_keep_reading(a: Ticket, b: Ticket, now: Instant) {
   require a.opened <= now and a.agrees_until(b, now)
   claim read_timer(a, now) == read_timer(b, now)
 
+  // Both readings meet `read_timer`'s claims, and only one reading can.
   (first, second) = (read_timer(a, now), read_timer(b, now))
   used_by_agrees(a, b, now, now)
   prove first.standing == second.standing
@@ -181,7 +184,6 @@ proof fn used_by_agrees(a: Ticket, b: Ticket, now: Int, moment: Int) {
     used_by_agrees(a, b, now, moment - 1)
     filter_twice(a.events, moment - 1, now)
     filter_twice(b.events, moment - 1, now)
-    prove a.events_by(moment - 1) == b.events_by(moment - 1)
   }
 }
 
@@ -195,8 +197,8 @@ proof fn ticket_runs_out_once(ticket: Ticket, x: Int, y: Int) {
   require ticket.runs_out_at(x) and ticket.runs_out_at(y)
   claim x == y
 
-  if x < y { used_by_grows(ticket, x, y - 1) }
-  if y < x { used_by_grows(ticket, y, x - 1) }
+  // The allowance would already be used up in the second before the later one.
+  if x != y { used_by_grows(ticket, min(x, y), max(x, y) - 1) }
 }
 
 proof fn used_by_grows(ticket: Ticket, from: Int, to: Int) {
@@ -208,8 +210,9 @@ proof fn calendar_runs_out_once(hours: calendar.Calendar, from: Int, length: Int
   require hours.runs_out_at(from, length, x) and hours.runs_out_at(from, length, y)
   claim x == y
 
-  if x < y { calendar.counts_add_up(hours, from, x, y - 1) }
-  if y < x { calendar.counts_add_up(hours, from, y, x - 1) }
+  if x != y {
+    calendar.counts_add_up(hours, from, min(x, y), max(x, y) - 1)
+  }
 }
 
 proof fn forecast_comes_true(ticket: Ticket, standing: Standing, now: Int, moment: Int) {
