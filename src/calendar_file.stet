@@ -22,6 +22,8 @@ type Draft {
 }
 
 pub fn add_calendars(edit calendars: Calendars, file: Str, contents: [u8]) {
+  claim terminates
+
   text = mistake.read_utf8(file, contents)
   var drafts = List<Draft>()
   for index, line in text.trim_prefix("\u{feff}").lines() {

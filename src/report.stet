@@ -8,6 +8,8 @@ import ./times { Instant, format_length }
 const headings: List<Text> = ["Ticket", "Calendar", "Used", "Left", "Late", "Deadline", "Clock"]
 
 pub fn report(tickets: [Ticket], now: Instant) -> Text {
+  claim terminates
+
   (rows, late) = tabulate(tickets, now)
   shown = rows.size - 1
   var summary = "At {times.format_instant(now, 0)}: {shown.with_noun("ticket", "tickets")}, {late.with_commas()} late"

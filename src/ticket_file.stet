@@ -31,6 +31,8 @@ pub type Histories { rows: Map<Text, List<Row>> }
 pub fn Histories.new() -> Histories { Histories { rows: Map() } }
 
 pub fn Histories.add_file(edit self, calendars: Calendars, file: Str, contents: [u8]) {
+  claim terminates
+
   text = mistake.read_utf8(file, contents)
   {
     var reader = csv.named_reader(text, ',')
@@ -110,6 +112,7 @@ fn read_allowance(cells: Cells, place: Place) -> Seconds {
 
 // Returns the tickets in the order of their first rows.
 pub fn Histories.tickets(self) -> List<Ticket> {
+  claim terminates
   claim succeeds == every _, rows in @rows { makes_sense(in_time_order(rows)) }
   claim if succeeds {
     result.size == @rows.size and every index, entry in @rows.entry_list() {
