@@ -62,7 +62,24 @@ These are CSV files, with rows in any order. Other columns are ignored.
 
 ## What's proved, and what's tested
 
-Proved, for every calendar and history once they've been read, whenever an answer is given:
+The proofs assume that Stet's own libraries keep their claims, and that memory doesn't run out.
+
+Proved, for any bytes in the files:
+
+- The program never panics. Making sense of the files' contents and working out the report both
+  come to an end, so each ticket gets an answer, or a mistake is reported.
+- A file that isn't UTF-8 is refused, with the first line that isn't.
+
+Proved, for each ticket's rows once they've been read:
+
+- They're put in time order, with none lost or repeated. At the same time, an opening is first, and
+  the others keep the order in which they were read.
+- They're accepted exactly when they begin with their only opening, each reason's holds and releases
+  take turns, and so do resolutions and reopenings. Otherwise the mistake names the earliest row that
+  doesn't fit.
+- The ticket has just the opening and the events that those rows give.
+
+Proved, for every calendar and history once they've been read:
 
 - The time used is exactly the number of seconds in which the ticket was unresolved, had no hold,
   and was on a calendar that was open, by its hours, holidays and offset at that second. So
@@ -73,7 +90,20 @@ Proved, for every calendar and history once they've been read, whenever an answe
 - The deadline is the first moment at which the allowance is used up. One that's still ahead comes
   true if nothing more happens to the ticket. During a hold, it's when the time left would run out,
   counting from the named moment.
+- Two histories that are the same up to the named second get the same row, in every cell, whatever
+  events they have after it.
+- The table has one row for each ticket that has been opened by then. It says `LATE` for just those
+  that are late, and they're the ones that are counted as late.
 
-Only tested: reading the files, ordering their rows, refusing mistakes, printing the report, and
-that the program doesn't crash. The whole path from files to report is compared with a slow model on
-generated calendars and histories. A script runs 100,000 tickets, which take under a second.
+Only tested:
+
+- Reading a calendar's lines and a row's cells, refusing mistakes in them, and the line numbers that
+  they're given. Generated calendars are read back. A stray byte is tried at each place in a sample,
+  and one wrong row is hidden among generated ones.
+- Gathering each ticket's rows from the files, and listing tickets in the order of their first rows.
+- How lengths, deadlines, the Clock column and the last line are written, and the table's layout.
+- The command line and the exit codes.
+
+The whole path from files to report is compared with a slow model. It gets up to six tickets, whose
+rows are shuffled over three files, at odd seconds and in any offset. Its calendars keep to half
+hours. A script runs 100,000 tickets, which take under a second.
