@@ -75,8 +75,8 @@ Proved, for each ticket's rows once they've been read:
 - They're put in time order, with none lost or repeated. At the same time, an opening is first, and
   the others keep the order in which they were read.
 - They're accepted exactly when they begin with their only opening, each reason's holds and releases
-  take turns, and so do resolutions and reopenings. Otherwise the mistake names the earliest row that
-  doesn't fit.
+  take turns, and so do resolutions and reopenings. Otherwise the mistake names the earliest row
+  that doesn't fit.
 - The ticket has just the opening and the events that those rows give.
 
 Proved, for every calendar and history once they've been read:
