@@ -95,6 +95,28 @@ test "a letter that isn't UTF-8 is a mistake, with its line" with scenarios {
   })
 }
 
+test "a Unicode line separator can't hide a holiday in a comment" with scenarios {
+  with_tool(() => {
+    hours = "calendar desk\nhours mon-fri 09:00-17:00\noffset +00:00"
+    write_file("desk", "{hours}\n# Founders' Day\u{2028}holiday 2027-03-25\n")
+    write_file("more", "{header}\nA,2027-03-25T09:00Z,open,desk,4h,\n")
+    expect run_command("-c desk more --at 2027-03-25T15:00Z") == CommandResult {
+      exit_code: 1,
+      stderr: "ticket-timer: desk:4: a line has to end in LF or CR LF, and not U+2028\n",
+    }
+  })
+}
+
+test "a file whose lines end in NEL doesn't pass for a header with no tickets" with scenarios {
+  with_tool(() => {
+    write_file("more", "{header},note\u{85}A,2027-03-25T09:00Z,open,london,4h,,\u{85}")
+    expect run_command("-c calendars more --at 2027-03-25T15:00Z") == CommandResult {
+      exit_code: 1,
+      stderr: "ticket-timer: more:1: a line has to end in LF or CR LF, and not U+0085\n",
+    }
+  })
+}
+
 test "a wrong command line or a missing file ends with 2" with scenarios {
   with_tool(() => {
     expect run_command("-c calendars x")
