@@ -2,6 +2,7 @@
 import random
 import ./calendar_file { Calendars }
 import ./exports { Record, Sketch }
+import ./ticket { Ticket }
 import ./ticket_file { Histories }
 
 // Names and reasons can be any text, so each is written as _, which the test leaves alone.
@@ -115,4 +116,57 @@ test "one wrong row among many is named by its file and line" (
   }
 
   expect found == expected
+}
+
+// Unicode's line endings: LF, CR LF, CR, VT, FF, NEL, and the line and paragraph separators.
+const line_endings: List<Text> = [
+  "\n",
+  "\r\n",
+  "\r",
+  "\u{b}",
+  "\u{c}",
+  "\u{85}",
+  "\u{2028}",
+  "\u{2029}",
+]
+
+// Ends the lines in `from..to` with `ending`, and the others with LF.
+fn ended(lines: [Text], from: Int, to: Int, ending: Str) -> Text {
+  List.filled_by(lines.size, n => lines[n] + if from <= n < to { ending } else { "\n" }).join("")
+}
+
+// A ticket holds its calendars, so comparing tickets compares those too.
+fn tickets_in(calendar_text: Str, ticket_text: Str) -> List<Ticket>? {
+  var calendars: Calendars = Map(), histories = Histories.new()
+  {
+    calendar_file.add_calendars(edit calendars, "c", calendar_text)
+    histories.add_file(calendars, "t", ticket_text)
+    histories.tickets()
+  } catch _ {
+    return none
+  }
+}
+
+test "however a calendar's lines end, it's read whole or refused" {
+  ending = each(line_endings)
+  lines = good_calendars.lines().map(line => "{line} # note")
+  from = each(0..lines.size)
+  text = ended(lines, from, each(from + 1..=lines.size), ending)
+  found = tickets_in(text, good_tickets)
+  whole = tickets_in(good_calendars, good_tickets) else panic("those files are good")
+  expect found == whole or (found is none and not ending.has('\n'))
+}
+
+test "however a ticket file's lines end, it's read whole or refused" {
+  ending = each(line_endings)
+  used = good_tickets.lines().first_items(each(2..=4))
+
+  // An unused column at either end could take in what's beside it.
+  (before, after) = each(("", ""), ("", ",note"), ("note,", ""), (",", ""), (",", ","))
+  lines = used.map(line => "{before}{line}{after}")
+  from = each(0..lines.size)
+  text = ended(lines, from, each(from + 1..=lines.size), ending)
+  found = tickets_in(good_calendars, text)
+  whole = tickets_in(good_calendars, used.join("\n")) else panic("those files are good")
+  expect found == whole or (found is none and not ending.has('\n'))
 }
