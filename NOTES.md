@@ -27,8 +27,8 @@
 - The first mistake that's found stops the run, with no report, even if it's dated after the named
   moment. A release with no hold, a second opening or resolution, an event before the opening, a
   reopening of an unresolved ticket, and a cell that the event doesn't use are all mistakes.
-- Files are UTF-8, and their lines end in LF or CR LF. Anything else is a mistake, even in a
-  comment.
+- Files are UTF-8, and their lines end in LF or CR LF. Any other line break (a lone CR, VT, FF, NEL,
+  U+2028 or U+2029) is a mistake, even in a comment or a column's name. A row's cell may hold one.
 - Events at the named second have happened. Tickets that are opened later are left out of the table,
   and counted in the last line.
 - Events with the same time apply in the order of the files and their rows, but an opening is first.

@@ -28,12 +28,7 @@ pub fn add_calendars(edit calendars: Calendars, file: Str, contents: [u8]) {
   var drafts = List<Draft>()
   for index, line in text.trim_prefix("\u{feff}").lines() {
     place = Place { file, line: index + 1 }
-
-    // An editor may show a lone CR as a line break, and a comment would then hide the next line.
-    if line.trim().has('\r') {
-      fail place.mistake("a line has to end in LF or CR LF, and not CR")
-    }
-
+    mistake.refuse_line_breaks(line.trim(), place)
     words = line.cut('#').0.words().list()
     if words.is_empty() { continue }
     if words[0] == "calendar" {

@@ -36,6 +36,12 @@ pub fn Histories.add_file(edit self, calendars: Calendars, file: Str, contents: 
   text = mistake.read_utf8(file, contents)
   {
     var reader = csv.named_reader(text, ',')
+
+    // Only the header is checked, since two rows that run together have too many cells.
+    for line in reader.names.join(",").lines() {
+      mistake.refuse_line_breaks(line, Place { file, line: reader.line })
+    }
+
     reader.rename_columns(name => unicode.trim(name).lower_ascii())
     if Column.all.first_where(column => not reader.names.has(column.name)) is some(missing) {
       fail Place { file, line: reader.line }.mistake("the header has no `{missing.name}` column")

@@ -120,3 +120,7 @@ test "two columns can't have the same name, even if they aren't used" {
   expect complaint("{header},note,Note") == "t:1: two columns have the same name"
   expect complaint("{header},,") == "accepted"
 }
+
+test "a heading may have two lines, and a cell may hold any line break" {
+  expect complaint("{header},\"last\r\nnote\"\n{opening},one\u{2028}two\u{b}three") == "accepted"
+}
