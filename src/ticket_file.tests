@@ -116,8 +116,9 @@ test "names and reasons keep their case, and lose any kind of space around them"
   expect tickets[0].events.map(event => event.change) == [:hold("Parts"), :hold("parts")]
 }
 
-test "two columns can't have the same name, even if they aren't used" {
-  expect complaint("{header},note,Note") == "t:1: two columns have the same name"
+test "columns that aren't used may have the same name" {
+  expect complaint("{header},Comment,Comment\n{opening},first,second") == "accepted"
+  expect complaint("{header},note,Note") == "accepted"
   expect complaint("{header},,") == "accepted"
 }
 
