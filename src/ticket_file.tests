@@ -125,3 +125,31 @@ test "columns that aren't used may have the same name" {
 test "a heading may have two lines, and a cell may hold any line break" {
   expect complaint("{header},\"last\r\nnote\"\n{opening},one\u{2028}two\u{b}three") == "accepted"
 }
+
+// A column that's put in among the six. Its names are few, so that they often repeat.
+type ExtraName = Int where 0 <= it < extra_names.size
+data Extra { position: u8, name: ExtraName, cell: Text }
+
+const extra_names: List<Text> = ["", " ", "comment", "Comment", " comment", "time spent", "tickets"]
+
+fn with_extras(line: Str, extras: [Extra], content: fn(Extra) -> Text) -> Text {
+  var cells = line.split(',').map(cell => "{cell}")
+  for extra in extras {
+    cells.insert(
+      Int(extra.position) % (cells.size + 1),
+      "\"{content(extra).replace("\"", "\"\"")}\"",
+    )
+  }
+
+  cells.join(",")
+}
+
+test "other columns change nothing, whatever their names, places and contents" (
+  extras: List<Extra>,
+) {
+  rows = [opening, "A,2027-01-04T10:00Z,hold,,,customer"]
+  wide_header = with_extras(header, extras, extra => extra_names[extra.name])
+  wide_rows = rows.map(row => with_extras(row, extras, extra => extra.cell))
+  expect read_tickets(["{wide_header}\n{wide_rows.join("\n")}"])
+    == read_tickets(["{header}\n{rows.join("\n")}"])
+}
