@@ -39,6 +39,6 @@
 - Opening hours that overlap count once. A span that starts and ends at the same time is refused.
 - Ticket names, calendar names and reasons are case-sensitive, and spaces around a cell are dropped.
   Column names, events and weekdays can be in any case.
-- Two columns with the same name are a mistake, even if the program uses neither.
+- A column that the program uses can appear only once. Other columns may share a name.
 - Tickets are listed in the order of their first rows.
 - Times are in the years 0 to 9999. A later deadline is shown as "after the year 9999".

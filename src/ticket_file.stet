@@ -35,24 +35,18 @@ pub fn Histories.add_file(edit self, calendars: Calendars, file: Str, contents: 
 
   text = mistake.read_utf8(file, contents)
   {
-    var reader = csv.named_reader(text, ',')
-
-    // Only the header is checked, since two rows that run together have too many cells.
-    for line in reader.names.join(",").lines() {
-      mistake.refuse_line_breaks(line, Place { file, line: reader.line })
-    }
-
-    reader.rename_columns(name => unicode.trim(name).lower_ascii())
-    if Column.all.first_where(column => not reader.names.has(column.name)) is some(missing) {
-      fail Place { file, line: reader.line }.mistake("the header has no `{missing.name}` column")
-    }
-
-    // The header isn't empty, so the reader holds each row to its length.
-    prove reader.names.has(Column.ticket.name)
+    // `named_reader` would refuse any repeated name, even of a column that isn't used.
+    var reader = csv.reader(text, ',')
+    _ = reader.next()
+    names = read_header(reader.row, Place { file, line: reader.line })
     while reader.next() {
-      if reader.row.all(content => content.is_blank()) { continue }
       place = Place { file, line: reader.line }
-      cells = Cells { reader }
+      if reader.row.size != names.size {
+        fail place.mistake("a row has a different number of cells than the header")
+      }
+
+      if reader.row.all(content => content.is_blank()) { continue }
+      cells = Cells { names, row: reader.row }
       id = cells.get(:ticket)
       if id.is_empty() { fail place.mistake("the row names no ticket") }
       row = read_row(cells, calendars, place)
@@ -63,12 +57,36 @@ pub fn Histories.add_file(edit self, calendars: Calendars, file: Str, contents: 
   }
 }
 
-// The current row of a file whose header has every column.
-type Cells { reader: read csv.Reader }
-  where reader.row.size == reader.names.size,
-    every column in Column.all { reader.names.has(column.name) }
+// Returns the columns' names, in lower case. Each one that's used has to be there just once.
+fn read_header(headings: [Text], place: Place) -> List<Text> {
+  claim if succeeds {
+    every column in Column.all { result.has(column.name) }
+  }
 
-fn Cells.get(self, column: Column) -> Str { unicode.trim(@reader.get(column.name) else never) }
+  // Only the header needs this, since two rows that run together have too many cells.
+  for line in headings.join(",").lines() { mistake.refuse_line_breaks(line, place) }
+
+  names = headings.map(heading => unicode.trim(heading).lower_ascii())
+  for column in Column.all {
+    if not names.has(column.name) {
+      fail place.mistake("the header has no `{column.name}` column")
+    }
+
+    if names.count(name => name == column.name) > 1 {
+      fail place.mistake("the header has more than one `{column.name}` column")
+    }
+  }
+
+  names
+}
+
+// A row of a file whose header has every column.
+type Cells { names: [Text], row: [Text] }
+  where row.size == names.size, every column in Column.all { names.has(column.name) }
+
+fn Cells.get(self, column: Column) -> Str {
+  unicode.trim(@row[@names.find(column.name) else never])
+}
 
 fn read_row(cells: Cells, calendars: Calendars, place: Place) -> Row {
   at = times.parse_timestamp(cells.get(:time))

@@ -80,7 +80,7 @@ expect complaint("ticket,time,event,calendar,reason") == "t:1: the header has no
 
 test "blank lines and line breaks in a cell count toward a mistake's line" {
   expect complaint("\n\r\nticket,time") == "t:3: the header has no `event` column"
-  expect complaint("\n\r\n{header},Time") == "t:3: two columns have the same name"
+  expect complaint("\n\r\n{header},Time") == "t:3: the header has more than one `time` column"
 
   before = "\n{header}\n\n{opening}\nA,2027-01-04T10:00Z,hold,,,\"two\nlines\"\n,,,,,"
   expect complaint("{before}\nB,2027-01-05T09:00Z,reopen,,,") == "t:8: B hasn't been opened by then"
@@ -120,6 +120,12 @@ test "columns that aren't used may have the same name" {
   expect complaint("{header},Comment,Comment\n{opening},first,second") == "accepted"
   expect complaint("{header},note,Note") == "accepted"
   expect complaint("{header},,") == "accepted"
+}
+
+test "a column that's used can't be repeated" {
+  name = each(header.split(',').list())
+  expect complaint("{header}, {name.upper_ascii()}")
+    == "t:1: the header has more than one `{name}` column"
 }
 
 test "a heading may have two lines, and a cell may hold any line break" {
