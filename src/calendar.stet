@@ -25,7 +25,7 @@ spec fn Calendar.offset_in_force(self, second: Int) -> Int {
 // This defines working time, one second at a time.
 pub spec fn Calendar.is_open(self, second: Int) -> Bool {
   local = second + 60 * @offset_in_force(second)
-  @week.is_open(local) and not @holidays.any(day => day == local.floor_div(seconds_per_day))
+  @week.is_open(local) and not @holidays.any(day => day == local.floor_div(86_400))
 }
 
 pub spec fn Calendar.open_count(self, from: Int, to: Int) -> Int {

@@ -23,6 +23,7 @@ type Draft {
 
 pub fn add_calendars(edit calendars: Calendars, file: Str, contents: [u8]) {
   claim terminates
+  claim if succeeds { is_utf8(contents) }
 
   text = mistake.read_utf8(file, contents)
   var drafts = List<Draft>()

@@ -1,7 +1,7 @@
 // Lays out the tickets' timers as a table.
 import unicode
 import ./calendar { Calendar }
-import ./ticket { Standing, Ticket }
+import ./ticket { Standing, Ticket, calendar_after }
 import ./timer { Deadline, Reading }
 import ./times { Instant, format_length }
 
@@ -26,6 +26,19 @@ spec fn opened_by(tickets: [Ticket], now: Int) -> [Ticket] {
 
 spec fn is_overdue(ticket: Ticket, now: Int) -> Bool { ticket.used_by(now) > ticket.allowance }
 
+spec fn shows_figures(row: [Text], ticket: Ticket, now: Int) -> Bool {
+  [_, calendar_name, used, left, _, _, _] = row else return false
+  seconds = ticket.used_by(now)
+  calendar_name == calendar_after(ticket.first_calendar, ticket.events_by(now)).name
+    and used == format_length(seconds)
+    and left
+      == if is_overdue(ticket, now) {
+        "-{format_length(seconds - ticket.allowance)}"
+      } else {
+        format_length(ticket.allowance - seconds)
+      }
+}
+
 // Returns the table's rows, headings first, and the number of late tickets.
 fn tabulate(tickets: [Ticket], now: Instant) -> (List<List<Text>>, Size) {
   spec listed = opened_by(tickets, now)
@@ -40,6 +53,9 @@ fn tabulate(tickets: [Ticket], now: Instant) -> (List<List<Text>>, Size) {
       and id == ticket.id
       and verdict == if is_overdue(ticket, now) { "LATE" } else { "no" }
   }
+
+  // The figures that are shown are the ticket's own, each in its column.
+  claim every index, ticket in listed { shows_figures(result.0[1 + index], ticket, now) }
 
   claim result.1 == listed.count(ticket => is_overdue(ticket, now))
 

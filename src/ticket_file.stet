@@ -32,6 +32,7 @@ pub fn Histories.new() -> Histories { Histories { rows: Map() } }
 
 pub fn Histories.add_file(edit self, calendars: Calendars, file: Str, contents: [u8]) {
   claim terminates
+  claim if succeeds { is_utf8(contents) }
 
   text = mistake.read_utf8(file, contents)
   {

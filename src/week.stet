@@ -1,4 +1,5 @@
 // Weekly opening hours, on the wall clock. Holidays and offsets are left to the calendar.
+import time
 import ./times { LocalTime }
 
 pub const minutes_per_day = 1440
@@ -38,6 +39,14 @@ spec fn is_covered(shifts: [Shift], minute: Int) -> Bool {
 pub spec fn Week.is_open(self, second: Int) -> Bool {
   minute = second.floor_div(60) + minutes_from_monday_to_1970
   is_covered(@shifts, minute.floor_mod(minutes_per_week))
+}
+
+// `is_open` shares its constants with the code, so this ties them to real dates. A shift opens at
+// its own time of day, on each date that falls on its weekday.
+pub proof fn weekdays_are_real(week: Week, date: time.Date, second_of_day: Int) {
+  require 0 <= second_of_day < 86_400
+  claim week.is_open(date.day_number() * 86_400 + second_of_day)
+    == is_covered(week.shifts, (date.weekday() - 1) * 1440 + second_of_day / 60)
 }
 
 pub spec fn Week.open_count(self, from: Int, to: Int) -> Int {
