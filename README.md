@@ -21,12 +21,13 @@ Without `--at`, the report is for the present. You can repeat `-c`, and name sev
 Every time, here and in the files, needs an offset or `Z`, and may leave out its seconds.
 
 The deadline is the first moment at which the whole allowance is used, in the local time of the
-calendar that the ticket is now on. Events after the named moment play no part. A ticket on hold has
+calendar that the ticket is now on. Events after the named second play no part. A ticket on hold has
 no fixed deadline, so it shows the one that it would have if every hold ended at that moment. A
 deadline that has been reached stays put. `met` means that the ticket was resolved with time left.
 
 The exit code is 0 for a report, even with late tickets, 1 for a mistake in a file, 2 for a wrong
-command line or a file that can't be read, and 3 if the report couldn't be written.
+command line or a file that can't be read, and 3 if the report couldn't be written. A closed pipe,
+as with `| head`, ends it quietly with 141.
 
 ## Calendars
 
@@ -42,9 +43,13 @@ Hours and holidays are local, on the 24-hour clock, and a whole day is `00:00-24
 needs some hours, and one `offset` with no `from`, which applies before the dated ones. The last
 offset lasts forever, so list clock changes and holidays as far ahead as your deadlines reach.
 
+Each span starts on the days that its line names. So a night shift with a break takes two lines,
+such as `hours mon-fri 22:00-02:00` and `hours tue-sat 03:00-06:00`.
+
 ## Ticket histories
 
-These are CSV files, with rows in any order. Other columns are ignored.
+These are CSV files. Rows can be in any order, except that a ticket's events with the same time have
+to be in the order in which they happened. Other columns are ignored.
 
     ticket,time,event,calendar,allowance,reason
     T-9,2027-03-24T09:00Z,open,london,7h30m,
@@ -83,7 +88,7 @@ Proved, for every calendar and history once they've been read:
 
 - The time used is exactly the number of seconds in which the ticket was unresolved, had no hold,
   and was on a calendar that was open, by its hours, holidays and offset at that second. So
-  overlapping holds are excluded once.
+  overlapping holds are excluded once. The weekly hours fall on the real days of the week.
 - Adding a move, or any other event, to the end of a history doesn't change the time used before it.
 - Time used and time left add up to the allowance, and a ticket is late exactly when the time used
   exceeds it. A late ticket's deadline is in the past.
@@ -93,16 +98,18 @@ Proved, for every calendar and history once they've been read:
 - Two histories that are the same up to the named second get the same row, in every cell, whatever
   events they have after it.
 - The table has one row for each ticket that has been opened by then. It says `LATE` for just those
-  that are late, and they're the ones that are counted as late.
+  that are late, and they're the ones that are counted as late. Its Calendar, Used and Left columns
+  hold that ticket's own calendar and figures.
 
 Only tested:
 
 - Reading a calendar's lines and a row's cells, refusing mistakes in them, and the line numbers that
   they're given. Generated calendars are read back. A stray byte is tried at each place in a sample,
-  and one wrong row is hidden among generated ones.
+  and one wrong row is hidden among generated ones. Each kind of line ending is tried, and so are
+  generated extra columns.
 - Gathering each ticket's rows from the files, and listing tickets in the order of their first rows.
 - How lengths, deadlines, the Clock column and the last line are written, and the table's layout.
-- The command line and the exit codes.
+- The command line, the exit codes, and passing the files and the named moment to the proved code.
 
 The whole path from files to report is compared with a slow model. It gets up to six tickets, whose
 rows are shuffled over three files, at odd seconds and in any offset. Its calendars keep to half
