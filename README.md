@@ -49,7 +49,8 @@ such as `hours mon-fri 22:00-02:00` and `hours tue-sat 03:00-06:00`.
 ## Ticket histories
 
 These are CSV files. Rows can be in any order, except that a ticket's events with the same time have
-to be in the order in which they happened. Other columns are ignored.
+to be in the order in which they happened. So an export with the newest row first has to be
+reversed, with its header kept on top. Other columns are ignored.
 
     ticket,time,event,calendar,allowance,reason
     T-9,2027-03-24T09:00Z,open,london,7h30m,
