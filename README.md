@@ -61,10 +61,10 @@ reversed, with its header kept on top. Other columns are ignored.
 |-|-|-|
 | `open` | calendar, allowance | Starts the clock. An allowance is like `8h`, `90m` or `1h30m15s`. |
 | `hold` | reason | Stops the clock. Holds that overlap need different reasons. |
-| `release` | reason | Ends the hold with that reason. |
+| `release` | reason | Ends the hold with that reason, unless a resolution already has. |
 | `move` | calendar | The remaining time follows that calendar. |
-| `resolve` | | Stops the clock, unless the ticket is reopened. |
-| `reopen` | | Carries on from the time already used. |
+| `resolve` | | Stops the clock until the ticket is reopened, and ends every hold that it has. |
+| `reopen` | | Carries on from the time already used. Only a hold placed since the resolution stands. |
 
 ## What's proved, and what's tested
 
@@ -80,9 +80,9 @@ Proved, for each ticket's rows once they've been read:
 
 - They're put in time order, with none lost or repeated. At the same time, an opening is first, and
   the others keep the order in which they were read.
-- They're accepted exactly when they begin with their only opening, each reason's holds and releases
-  take turns, and so do resolutions and reopenings. Otherwise the mistake names the earliest row
-  that doesn't fit.
+- They're accepted exactly when they begin with their only opening, resolutions and reopenings take
+  turns, no hold is for a reason that's still in force, and each release is the first since its
+  reason was last held. Otherwise the mistake names the earliest row that doesn't fit.
 - The ticket has just the opening and the events that those rows give.
 
 Proved, for every calendar and history once they've been read:

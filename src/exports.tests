@@ -10,15 +10,22 @@ type OddSeconds = Int where 0 <= it < tick_length
 
 pub data Delay { ticks: TickOfDay, odd: OddSeconds }
 
-// Each step turns something on if it's off, and off if it's on.
+// Each step turns something on if it's off, and off if it's on. If a resolution has ended a hold
+// that has no release yet, `holds_again` chooses between a new hold and that late release.
 pub type Action = customer | supplier | region | resolution
-pub data Step { wait: Delay, action: Action }
+pub data Step { wait: Delay, action: Action, holds_again: Bool }
 
 // What's generated for a ticket.
 pub data Sketch { opened: Delay, allowance: Delay, steps: List<Step> }
 
-pub data Toggle { at: Int, action: Action }
+pub data Toggle { at: Int, action: Action, turns_on: Bool }
 pub data History { id: Text, opened: Int, allowance: Int, toggles: List<Toggle> }
+
+pub fn is_on_after(toggles: [Toggle], action: Action) -> Bool {
+  last = toggles.find_last_where(toggle => toggle.action == action) else return false
+  was_resolved = toggles[last..].any(toggle => toggle.action == :resolution and toggle.turns_on)
+  toggles[last].turns_on and not (action is :customer | :supplier and was_resolved)
+}
 
 // Without odd seconds, events often fall together, or just as a calendar opens or closes.
 pub fn Delay.seconds(self, has_odd_seconds: Bool) -> Int {
@@ -30,7 +37,9 @@ pub fn Sketch.history(self, id: Str, has_odd_seconds: Bool) -> History {
   var at = opened, toggles = List<Toggle>()
   for step in @steps {
     at += step.wait.seconds(has_odd_seconds)
-    toggles.push(Toggle { at, action: step.action })
+    was_turned_on = toggles.last_where(toggle => toggle.action == step.action)?.turns_on else false
+    turns_on = not was_turned_on or (step.holds_again and not is_on_after(toggles, step.action))
+    toggles.push(Toggle { at, action: step.action, turns_on })
   }
 
   History { id, opened, allowance: @allowance.seconds(has_odd_seconds), toggles }
@@ -70,7 +79,7 @@ fn History.records(self, has_fractions: Bool) -> List<Record> {
     Record { id: @id, at: @opened, event: "open", calendar: "home", allowance },
   ]
   for index, toggle in @toggles {
-    turns_on = @toggles[..index].count(earlier => earlier.action == toggle.action) % 2 == 0
+    turns_on = toggle.turns_on
     fraction = if has_fractions { ".{index.zero_pad(6)}" } else { "" }
     blank = Record { id: @id, at: toggle.at, fraction, event: "" }
     records.push(match toggle.action {

@@ -61,6 +61,98 @@ test "events at the same time apply in the order of the files" with scenarios {
   })
 }
 
+// Reports on these lines for a day and an hour in March, with a desk that's open from 9 to 5.
+fn run_in_march(day_and_time: Str, lines: [Str]) -> CommandResult {
+  write_file("c.txt", "calendar london\n  hours mon-fri 09:00-17:00\n  offset +00:00\n")
+  write_file("t.csv", "{lines.join("\n")}\n")
+  run_command("-c c.txt t.csv --at 2027-03-{day_and_time}Z")
+}
+
+fn printed(report_text: Str) -> CommandResult { CommandResult { stdout: "{report_text}\n" } }
+
+const reopened = """
+  ticket,time,event,calendar,allowance,reason
+  A,2027-03-01T09:00Z,open,london,8h,
+  A,2027-03-01T10:00Z,hold,,,customer
+  A,2027-03-04T10:00Z,resolve,,,
+  A,2027-03-05T10:00Z,reopen,,,
+  """
+
+test "a ticket that was resolved on hold runs once it's reopened, and can be late" with scenarios {
+  expected = """
+    Ticket  Calendar      Used      Left  Late  Deadline              Clock
+    A       london    11:00:00  -3:00:00  LATE  2027-03-05 17:00:00Z  running
+
+    At 2027-03-08 12:00:00Z: 1 ticket, 1 late.
+    """
+  with_tool(() => {
+    expect run_in_march("08T12:00", [reopened]) == printed(expected)
+  })
+}
+
+test "a reopened ticket can be held for the same reason, and then released once" with scenarios {
+  hold = "A,2027-03-05T12:00Z,hold,,,customer"
+  releases = "A,2027-03-05T13:00Z,release,,,customer\nA,2027-03-05T14:00Z,release,,,customer"
+  expected = """
+    Ticket  Calendar     Used     Left  Late  Deadline                             Clock
+    A       london    3:00:00  5:00:00  no    2027-03-08 17:00:00Z if resumed now  on hold: customer
+
+    At 2027-03-08 12:00:00Z: 1 ticket, 0 late.
+    """
+  with_tool(() => {
+    expect run_in_march("08T12:00", [reopened, hold]) == printed(expected)
+    expect run_in_march("08T12:00", [reopened, hold, releases]) == CommandResult {
+      exit_code: 1,
+      stderr: "ticket-timer: t.csv:8: A isn't on hold for `customer`\n",
+    }
+  })
+}
+
+test "a release that's recorded after the resolution changes nothing" with scenarios {
+  rows = """
+    A,2027-03-01T09:00Z,open,london,8h,
+    A,2027-03-01T10:00Z,hold,,,customer
+    A,2027-03-01T10:30Z,hold,,,supplier
+    A,2027-03-01T11:00Z,resolve,,,
+    A,2027-03-01T11:01Z,release,,,customer
+    A,2027-03-01T13:00Z,reopen,,,
+    A,2027-03-01T14:00Z,hold,,,parts
+    A,2027-03-01T15:00Z,release,,,supplier
+    """
+  expected = """
+    Ticket  Calendar     Used     Left  Late  Deadline                             Clock
+    A       london    2:00:00  6:00:00  no    2027-03-02 14:00:00Z if resumed now  on hold: parts
+
+    At 2027-03-01 16:00:00Z: 1 ticket, 0 late.
+    """
+  with_tool(() => {
+    expect run_in_march("01T16:00", [header, rows]) == printed(expected)
+  })
+}
+
+test "the order of the rows says whether a resolution ends a hold at the same time" with scenarios {
+  rows = """
+    A,2027-03-01T09:00Z,open,london,8h,
+    A,2027-03-01T10:00Z,hold,,,customer
+    A,2027-03-01T10:00Z,resolve,,,
+    A,2027-03-01T12:00Z,reopen,,,
+    B,2027-03-01T09:00Z,open,london,8h,
+    B,2027-03-01T10:00Z,resolve,,,
+    B,2027-03-01T10:00Z,hold,,,customer
+    B,2027-03-01T12:00Z,reopen,,,
+    """
+  expected = """
+    Ticket  Calendar     Used     Left  Late  Deadline                             Clock
+    A       london    5:00:00  3:00:00  no    2027-03-02 11:00:00Z                 running
+    B       london    1:00:00  7:00:00  no    2027-03-02 15:00:00Z if resumed now  on hold: customer
+
+    At 2027-03-01 16:00:00Z: 2 tickets, 0 late.
+    """
+  with_tool(() => {
+    expect run_in_march("01T16:00", [header, rows]) == printed(expected)
+  })
+}
+
 test "a ticket's name can't forge a line of the report" with scenarios {
   with_tool(() => {
     write_file("odd", "{header}\n\"A\nB\u{1b}[2J\",2027-03-25T14:00Z,open,tokyo,99999999h,")

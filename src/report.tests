@@ -70,7 +70,7 @@ fn Region.local_text(self, second: Int) -> Text {
 }
 
 fn is_on(history: History, action: Action, second: Int) -> Bool {
-  history.toggles.count(toggle => toggle.at <= second and toggle.action == action) % 2 == 1
+  exports.is_on_after(history.toggles.filter(toggle => toggle.at <= second), action)
 }
 
 fn next_tick(second: Int) -> Int { (second / tick_length + 1) * tick_length }

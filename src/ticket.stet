@@ -2,7 +2,7 @@
 import ./calendar { Calendar }
 import ./times { Instant, Seconds }
 
-// A hold and its release name the same reason.
+// A hold and its release name the same reason. A resolution ends every hold that the ticket has.
 pub type Change = hold(Text) | release(Text) | move(Frozen<Calendar>) | resolve | reopen
 
 pub data Event { at: Instant, change: Change }
@@ -24,7 +24,18 @@ pub spec fn is_held_for(events: [Event], reason: Text) -> Bool {
   match last.change {
     :hold(held) if held == reason => true
     :release(released) if released == reason => false
+    :resolve => false
     else => is_held_for(events[..events.size - 1], reason)
+  }
+}
+
+// Whether the reason's last hold has had no release, even if a resolution has ended it.
+pub spec fn is_unreleased(events: [Event], reason: Text) -> Bool {
+  last = events.last() else return false
+  match last.change {
+    :hold(held) if held == reason => true
+    :release(released) if released == reason => false
+    else => is_unreleased(events[..events.size - 1], reason)
   }
 }
 
@@ -95,7 +106,10 @@ pub fn Standing.apply(edit self, change: Change) {
     :hold(reason) => _ = @holds.add(reason)
     :release(reason) => _ = @holds.swap_remove(reason)
     :move(calendar) => @calendar = calendar
-    :resolve => @is_resolved = true
+    :resolve => {
+      @is_resolved = true
+      @holds = Set()
+    }
     :reopen => @is_resolved = false
   }
 }

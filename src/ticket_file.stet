@@ -5,7 +5,7 @@ import unicode
 import ./calendar { Calendar }
 import ./calendar_file { Calendars }
 import ./mistake { Mistake, Place }
-import ./ticket { Change, Event, Standing, Ticket, is_held_for, is_resolved_after }
+import ./ticket { Change, Event, Standing, Ticket, is_held_for, is_resolved_after, is_unreleased }
 import ./times { Seconds }
 
 type Column = ticket | time | event | calendar | allowance | reason
@@ -161,7 +161,7 @@ spec fn can_follow(row: Row, earlier: [Row]) -> Bool {
   events = events_of(earlier)
   not earlier.is_empty() and match change {
     :hold(reason) => not is_held_for(events, reason)
-    :release(reason) => is_held_for(events, reason)
+    :release(reason) => is_unreleased(events, reason)
     :move(_) => true
     :resolve => not is_resolved_after(events)
     :reopen => is_resolved_after(events)
@@ -220,16 +220,20 @@ fn assemble(id: Str, rows: [Row]) -> Ticket {
     first.entry else fail first.place.mistake("{id} hasn't been opened by then")
 
   var standing = Standing { calendar: first_calendar }, events = List<Event>()
+  var unreleased = Set<Text>()  // A hold can still be released after a resolution has ended it.
   for index in 1..in_order.size {
     invariant makes_sense(in_order[..index]) and events == events_of(in_order[..index])
     invariant events.size == index - 1
     invariant standing.follows(first_calendar, events)
+    invariant every reason: Text { unreleased.has(reason) == is_unreleased(events, reason) }
 
     row = in_order[index]
     :change(change) =
       row.entry else fail row.place.mistake("{id} was already opened at {first.place.describe()}")
-    if objection(standing, change) is some(why) { fail row.place.mistake("{id} {why}") }
+    if objection(standing, unreleased, change) is some(why) { fail row.place.mistake("{id} {why}") }
     standing.apply(change)
+    if change is :hold(reason) { unreleased.add(reason) }
+    if change is :release(reason) { unreleased.swap_remove(reason) }
     events.push(Event { at: times.instant_of(row.at), change })
   }
 
@@ -237,10 +241,10 @@ fn assemble(id: Str, rows: [Row]) -> Ticket {
 }
 
 // Says why a change makes no sense, which suggests that a row is missing, repeated or mistyped.
-fn objection(standing: Standing, change: Change) -> Text? {
+fn objection(standing: Standing, unreleased: Set<Text>, change: Change) -> Text? {
   match change {
     :hold(reason) if standing.holds.has(reason) => "is already on hold for `{reason}`"
-    :release(reason) if not standing.holds.has(reason) => "isn't on hold for `{reason}`"
+    :release(reason) if not unreleased.has(reason) => "isn't on hold for `{reason}`"
     :resolve if standing.is_resolved => "is already resolved"
     :reopen if not standing.is_resolved => "isn't resolved, so it can't be reopened"
     else => none

@@ -75,6 +75,27 @@ test "a mistake is reported with its line" {
   expect complaint("{header}\n{good}\n{bad.row}").first_bytes(expected.size) == expected
 }
 
+// Gives the open ticket these events, all at once. The first is on line 3.
+fn complaint_about(events: Str) -> Text {
+  rows = events.words().map(event => {
+    "A,2027-01-04T10:00Z,{event},,,{if event is "hold" | "release" { "parts" } else { "" }}"
+  })
+
+  complaint("{header}\n{opening}\n{rows.join("\n")}")
+}
+
+test "a hold that a resolution ended can be released once, or placed again" {
+  expect complaint_about("hold resolve release reopen") == "accepted"
+  expect complaint_about("hold resolve reopen resolve reopen release") == "accepted"
+  expect complaint_about("hold resolve hold reopen release") == "accepted"
+
+  not_held = "A isn't on hold for `parts`"
+  expect complaint_about("resolve release") == "t:4: {not_held}"
+  expect complaint_about("hold release resolve release") == "t:6: {not_held}"
+  expect complaint_about("hold resolve release reopen release") == "t:7: {not_held}"
+  expect complaint_about("hold resolve hold reopen hold") == "t:7: A is already on hold for `parts`"
+}
+
 expect complaint("") == "t:1: the header has no `ticket` column"
 expect complaint("ticket,time,event,calendar,reason") == "t:1: the header has no `allowance` column"
 

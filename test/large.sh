@@ -1,5 +1,5 @@
 #!/bin/sh
-# Runs the built program on many tickets, on one very long history, and over ten thousand years.
+# Runs the built program on many tickets, on very long histories, and over ten thousand years.
 set -eu
 
 awk 'BEGIN {
@@ -37,6 +37,18 @@ awk -v header=$header 'BEGIN {
 }' > long
 "$PROGRAM" -c calendars long --at 2027-01-04T12:00Z > out
 grep -q '2:00:00  6:00:00  no    2027-01-05 10:00:00Z' out
+
+# A resolution ends 200,000 holds, and each is released after another reopening.
+awk -v header=$header 'BEGIN {
+  print header "\nended,2027-01-04T09:00Z,open,c0,8h,"
+  for (id = 0; id < 200000; id++) {
+    print "ended,2027-01-04T10:00Z,hold,,,r" id
+    print "ended,2027-01-04T11:00Z,resolve,,,\nended,2027-01-04T11:00Z,reopen,,,"
+    print "ended,2027-01-04T11:00Z,release,,,r" id
+  }
+}' > ended
+"$PROGRAM" -c calendars ended --at 2027-01-04T12:00Z > out
+grep -q '2:00:00  6:00:00  no    2027-01-05 10:00:00Z  running' out
 
 printf '%s\nold,0000-01-01T00:00Z,open,always,87658199h59m59s,\n' $header > old
 "$PROGRAM" -c calendars old --at 9999-12-31T23:59:59Z > out
