@@ -90,6 +90,8 @@ Proved, for every calendar and history once they've been read:
 - The time used is exactly the number of seconds in which the ticket was unresolved, had no hold,
   and was on a calendar that was open, by its hours, holidays and offset at that second. So
   overlapping holds are excluded once. The weekly hours fall on the real days of the week.
+- A hold that was placed before a resolution never stops the clock after it. If no hold is in force
+  at any of a ticket's resolutions, each of its holds lasts until its release.
 - Adding a move, or any other event, to the end of a history doesn't change the time used before it.
 - Time used and time left add up to the allowance, and a ticket is late exactly when the time used
   exceeds it. A late ticket's deadline is in the past.

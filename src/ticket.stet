@@ -57,6 +57,32 @@ pub spec fn is_stopped_after(events: [Event]) -> Bool {
   is_resolved_after(events) or any reason: Text { is_held_for(events, reason) }
 }
 
+// A hold that was placed before a resolution never stops the clock after it: the events before
+// that resolution might as well not have happened.
+pub proof fn resolution_ends_holds(events: [Event], resolution: Int) {
+  require 0 <= resolution < events.size and events[resolution].change is :resolve
+  decreases events.size
+  claim is_stopped_after(events) == is_stopped_after(events[resolution..])
+  claim is_resolved_after(events) == is_resolved_after(events[resolution..])
+  claim every reason: Text {
+    is_held_for(events, reason) == is_held_for(events[resolution..], reason)
+  }
+
+  if resolution < events.size - 1 { resolution_ends_holds(events[..events.size - 1], resolution) }
+}
+
+// If no resolution finds a hold in force, each hold lasts just until its release.
+pub proof fn holds_last_until_released(events: [Event], reason: Text) {
+  require every index, event in events {
+    if event.change is :resolve { not is_held_for(events[..index], reason) }
+  }
+
+  decreases events.size
+  claim is_held_for(events, reason) == is_unreleased(events, reason)
+
+  if not events.is_empty() { holds_last_until_released(events[..events.size - 1], reason) }
+}
+
 pub spec fn Ticket.events_by(self, second: Int) -> [Event] {
   @events.filter(event => event.at <= second)
 }
