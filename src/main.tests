@@ -153,6 +153,43 @@ test "the order of the rows says whether a resolution ends a hold at the same ti
   })
 }
 
+test "two stray quotes can't swallow a ticket" with scenarios {
+  in_reason = """
+    A,2027-03-01T09:00Z,open,london,8h,
+    A,2027-03-01T10:00Z,hold,,,"customer
+    B,2027-03-01T09:00Z,open,london,1h,
+    A,2027-03-01T11:00Z,release,,,customer"
+    """
+  in_ticket = """
+    "A,2027-03-01T09:00Z,open,london,8h,
+    B,2027-03-01T09:00Z,open,london,1h,
+    C",2027-03-01T09:00Z,open,london,8h,
+    """
+  (rows, line, column) = each((in_reason, 3, "reason"), (in_ticket, 2, "ticket"))
+  message = "the `{column}` cell runs over more than one line, so look for a stray quote"
+  with_tool(() => {
+    expect run_in_march("01T16:00", [header, rows])
+      == CommandResult { exit_code: 1, stderr: "ticket-timer: t.csv:{line}: {message}\n" }
+  })
+}
+
+test "a note may span lines, and a reason may be quoted" with scenarios {
+  rows = """
+    A,2027-03-01T09:00Z,open,london,8h,,"Printer is down.
+    Second floor."
+    A,2027-03-01T10:00Z,hold,,,"parts, from Leeds",
+    """
+  expected = """
+    Ticket  Calendar     Used     Left  Late  Deadline                             Clock
+    A       london    1:00:00  7:00:00  no    2027-03-02 15:00:00Z if resumed now  on hold: parts, from Leeds
+
+    At 2027-03-01 16:00:00Z: 1 ticket, 0 late.
+    """
+  with_tool(() => {
+    expect run_in_march("01T16:00", ["{header},note", rows]) == printed(expected)
+  })
+}
+
 test "a ticket's name can't forge a line of the report" with scenarios {
   with_tool(() => {
     write_file("odd", "{header}\n\"A\nB\u{1b}[2J\",2027-03-25T14:00Z,open,tokyo,99999999h,")
