@@ -64,6 +64,7 @@ type Slip =
   | unused_cell
   | extra_cell
   | latin_1
+  | two_lines
   | never_opened
   | before_opening
   | second_opening
@@ -79,6 +80,7 @@ fn Slip.record(self, opening: Record) -> Record {
     :unused_cell => Record { ..later, allowance: "1h" }
     :extra_cell => Record { ..later, calendar: "home," }
     :latin_1 => Record { ..later, event: "hold", calendar: "", reason: "caf~" }
+    :two_lines => Record { ..later, event: "hold", calendar: "", reason: "\"two\nlines\"" }
     :never_opened => Record { ..later, id: "other" }
     :before_opening => Record { ..later, at: opening.at - 1 }
     :second_opening => Record { ..opening, at: later.at }
@@ -169,4 +171,44 @@ test "however a ticket file's lines end, it's read whole or refused" {
   found = tickets_in(good_calendars, text)
   whole = tickets_in(good_calendars, used.join("\n")) else panic("those files are good")
   expect found == whole or (found is none and not ending.has('\n'))
+}
+
+// Puts text before and after one of the line's cells.
+fn around_cell(line: Str, column: Int, before: Str, after: Str) -> Text {
+  var cells = line.split(',').map(cell => "{cell}")
+  cells[column] = "{before}{cells[column]}{after}"
+  cells.join(",")
+}
+
+test "two stray quotes in a column that's used are refused, at the first one's row" {
+  ending = each(line_endings)
+  var lines = good_tickets.lines().map(line => "note,{line}")
+  column = each(1..=6)
+  first = each(0..lines.size - 1)
+  second = each(first + 1..lines.size)
+  lines[first] = around_cell(lines[first], column, "\"", "")
+  lines[second] = around_cell(lines[second], column, "", "\"")
+  text = ended(lines, first, second, ending)
+  expect place_of_mistake(good_calendars, [("t", text.into_bytes())])
+    == Place { file: "t", line: 1 + first }
+}
+
+test "a stray quote is named by its own row, though a later quote is what breaks the CSV" {
+  var lines = good_tickets.lines().map(line => "{line}")
+  first = each(1..lines.size - 1)
+  second = each(first + 1..lines.size)
+  lines[first] = around_cell(lines[first], each(0..6), "\"", "")
+  lines[second] = around_cell(lines[second], each(0..6), "\"", "\"")
+  expect place_of_mistake(good_calendars, [("t", lines.join("\n").into_bytes())])
+    == Place { file: "t", line: 1 + first }
+}
+
+test "a line break at the edge of a used cell is refused, even in the header or a blank row" {
+  var lines = good_tickets.lines().map(line => "{line}") + [",,,,,"]
+  row = each(0..lines.size)
+  ending = each("\n", "\r\n")
+  (before, after) = each((ending, ""), ("", ending))
+  lines[row] = around_cell(lines[row], each(0..6), "\"{before}", "{after}\"")
+  expect place_of_mistake(good_calendars, [("t", lines.join("\n").into_bytes())])
+    == Place { file: "t", line: 1 + row }
 }

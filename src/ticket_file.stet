@@ -84,6 +84,15 @@ fn read_header(headings: [Text], place: Place) -> List<Text> {
 // A row of a file whose header has every column.
 type Cells { names: [Text], row: [Text] }
   where row.size == names.size, every column in Column.all { names.has(column.name) }
+  claim are_used_cells_on_one_line(@names, @row)
+
+spec fn are_used_cells_on_one_line(names: [Text], row: [Text]) -> Bool {
+  every index in 0..min(names.size, row.size) {
+    every column in Column.all {
+      if names[index] == column.name { not row[index].has('\n') }
+    }
+  }
+}
 
 fn Cells.get(self, column: Column) -> Str {
   unicode.trim(@row[@names.find(column.name) else never])
