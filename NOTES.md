@@ -18,6 +18,7 @@ None.
 8. A hold that was placed before a resolution never stops the clock after it.
 9. If no hold is in force at any of a ticket's resolutions, each of its holds stops the clock from
    when it's placed until its release.
+10. No row is ever lost inside a cell that the program uses.
 
 ## Other rules
 
@@ -34,7 +35,10 @@ None.
 - Holds outlast a move. Holds, releases and moves are accepted while a ticket is resolved, and a
   hold that's placed then stops the clock after a reopening.
 - Files are UTF-8, and their lines end in LF or CR LF. Any other line break (a lone CR, VT, FF, NEL,
-  U+2028 or U+2029) is a mistake, even in a comment or a column's name. A row's cell may hold one.
+  U+2028 or U+2029) is a mistake, even in a comment or a column's name. A row's cell may hold one,
+  unless its column is used and it also has enough commas to hide a row.
+- A cell in one of the six used columns can't run over more than one line, even at its edge, in the
+  header or in a blank row. The mistake names the line on which its row begins.
 - Events at the named second have happened. Tickets that are opened later are left out of the table,
   and counted in the last line.
 - Events with the same time apply in the order of the files and their rows, but an opening is first.

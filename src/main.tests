@@ -192,7 +192,7 @@ test "a note may span lines, and a reason may be quoted" with scenarios {
 
 test "a ticket's name can't forge a line of the report" with scenarios {
   with_tool(() => {
-    write_file("odd", "{header}\n\"A\nB\u{1b}[2J\",2027-03-25T14:00Z,open,tokyo,99999999h,")
+    write_file("odd", "{header}\n\"A\rB\u{1b}[2J\",2027-03-25T14:00Z,open,tokyo,99999999h,")
     lines = run_command("-c calendars odd --at 2027-03-25T15:00Z").stdout.lines()
     expect lines.size == 4 and lines[1].starts_with("A\u{fffd}B\u{fffd}[2J")
     expect lines[1].contains("after the year 9999")

@@ -10,11 +10,16 @@ pub fn Place.describe(self) -> Text { "{@file}:{@line}" }
 
 pub fn Mistake.describe(self) -> Text { "{@place.describe()}: {@message}" }
 
-// An editor may show these characters as line breaks. Where any text is allowed, as in a comment or
-// a column's name, one of them would hide the line after it.
+// An editor may show these characters as line breaks, though no line of a file ends in one.
+pub fn is_unusual_break(char: Char) -> Bool {
+  char is '\r' | '\u{b}' | '\u{c}' | '\u{85}' | '\u{2028}' | '\u{2029}'
+}
+
+// Where any text is allowed, as in a comment or a column's name, an unusual break would hide the
+// line after it.
 pub fn refuse_line_breaks(line: Str, place: Place) {
   for char in line.chars {
-    if char is '\r' | '\u{b}' | '\u{c}' | '\u{85}' | '\u{2028}' | '\u{2029}' {
+    if is_unusual_break(char) {
       name = if char == '\r' { "CR" } else { "U+{Int(char).hex(4)}" }
       fail place.mistake("a line has to end in LF or CR LF, and not {name.upper_ascii()}")
     }

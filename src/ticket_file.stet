@@ -35,9 +35,10 @@ pub fn Histories.add_file(edit self, calendars: Calendars, file: Str, contents: 
   claim if succeeds { is_utf8(contents) }
 
   text = mistake.read_utf8(file, contents)
+
+  // `named_reader` would refuse any repeated name, even of a column that isn't used.
+  var reader = csv.reader(text, ','), names = List<Text>()
   {
-    // `named_reader` would refuse any repeated name, even of a column that isn't used.
-    var reader = csv.reader(text, ',')
     _ = reader.next()
     names = read_header(reader.row, Place { file, line: reader.line })
     while reader.next() {
@@ -46,6 +47,7 @@ pub fn Histories.add_file(edit self, calendars: Calendars, file: Str, contents: 
         fail place.mistake("a row has a different number of cells than the header")
       }
 
+      refuse_hidden_rows(names, reader.row, place)
       if reader.row.all(content => content.is_blank()) { continue }
       cells = Cells { names, row: reader.row }
       id = cells.get(:ticket)
@@ -54,6 +56,11 @@ pub fn Histories.add_file(edit self, calendars: Calendars, file: Str, contents: 
       @rows.get_or_insert(id, []).push(row)
     }
   } catch csv.ParseError(e) {
+    // A stray quote's cell runs on to the next quote, which may be in a good row far below.
+    if e.line > reader.line {
+      refuse_hidden_rows(names, reader.row, Place { file, line: reader.line })
+    }
+
     fail Place { file, line: e.line }.mistake("{e.kind.message()}")
   }
 }
@@ -78,7 +85,26 @@ fn read_header(headings: [Text], place: Place) -> List<Text> {
     }
   }
 
+  refuse_hidden_rows(names, headings, place)
   names
+}
+
+// Two stray quotes in a column make one cell of the rows between them. Only a column that isn't
+// used may span lines, as notes do. The row may be one that was only partly read.
+fn refuse_hidden_rows(names: [Text], row: [Text], place: Place) {
+  claim if succeeds { are_used_cells_on_one_line(names, row) }
+
+  for index, cell in row.first_items(names.size) {
+    column = Column.from_name(names[index]) else continue
+
+    // Pasted text often has an unusual break, which hides no row unless a row's commas are there.
+    has_room_for_row = cell.bytes.count(byte => byte == ',') >= names.size - 1
+    if cell.has('\n') or (has_room_for_row and cell.chars.any(mistake.is_unusual_break)) {
+      fail place.mistake(
+        "the `{column.name}` cell runs over more than one line, so look for a stray quote"
+      )
+    }
+  }
 }
 
 // A row of a file whose header has every column.

@@ -103,9 +103,13 @@ test "blank lines and line breaks in a cell count toward a mistake's line" {
   expect complaint("\n\r\nticket,time") == "t:3: the header has no `event` column"
   expect complaint("\n\r\n{header},Time") == "t:3: the header has more than one `time` column"
 
-  before = "\n{header}\n\n{opening}\nA,2027-01-04T10:00Z,hold,,,\"two\nlines\"\n,,,,,"
-  expect complaint("{before}\nB,2027-01-05T09:00Z,reopen,,,") == "t:8: B hasn't been opened by then"
+  hold = "A,2027-01-04T10:00Z,hold,,,parts,\"two\nlines\""
+  before = "\n{header},note\n\n{opening},\n{hold}\n,,,,,,"
+  expect complaint("{before}\nB,2027-01-05T09:00Z,reopen,,,,")
+    == "t:8: B hasn't been opened by then"
   expect complaint("{before}\nA,\"\n{opening}\n") == "t:8: a quote isn't closed"
+  expect complaint("{header},note\n{opening},\"two\nlines\"!")
+    == "t:3: there's text after a cell's closing quote"
 }
 
 test "each event takes just its own cells" {
@@ -149,8 +153,16 @@ test "a column that's used can't be repeated" {
     == "t:1: the header has more than one `{name}` column"
 }
 
-test "a heading may have two lines, and a cell may hold any line break" {
+test "an unused column's heading may have two lines, and its cells any line break" {
   expect complaint("{header},\"last\r\nnote\"\n{opening},one\u{2028}two\u{b}three") == "accepted"
+}
+
+test "a used cell may hold an unusual line break, if it has too few commas to hide a row" {
+  reason = "a,b,c,d,e{each("\r", "\u{b}", "\u{c}", "\u{85}", "\u{2028}", "\u{2029}")}f"
+  hold = "{header}\n{opening}\nA,2027-01-04T10:00Z,hold,,,"
+  expect read_tickets(["{hold}\"{reason}\""])[0].events[0].change == :hold(reason)
+  expect complaint("{hold}\"{reason},\"").starts_with("t:3: the `reason` cell runs over")
+  expect complaint("{hold}\"a,b,c,d,e,f,g\"") == "accepted"
 }
 
 // A column that's put in among the six. Its names are few, so that they often repeat.
