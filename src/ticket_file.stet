@@ -255,20 +255,22 @@ fn assemble(id: Str, rows: [Row]) -> Ticket {
     first.entry else fail first.place.mistake("{id} hasn't been opened by then")
 
   var standing = Standing { calendar: first_calendar }, events = List<Event>()
-  var unreleased = Set<Text>()  // A hold can still be released after a resolution has ended it.
+  var ended = Set<Text>()  // The reasons of holds that a resolution ended, until they're released.
   for index in 1..in_order.size {
     invariant makes_sense(in_order[..index]) and events == events_of(in_order[..index])
     invariant events.size == index - 1
     invariant standing.follows(first_calendar, events)
-    invariant every reason: Text { unreleased.has(reason) == is_unreleased(events, reason) }
+    invariant every reason: Text {
+      is_unreleased(events, reason) == (standing.holds.has(reason) or ended.has(reason))
+    }
 
     row = in_order[index]
     :change(change) =
       row.entry else fail row.place.mistake("{id} was already opened at {first.place.describe()}")
-    if objection(standing, unreleased, change) is some(why) { fail row.place.mistake("{id} {why}") }
+    if objection(standing, ended, change) is some(why) { fail row.place.mistake("{id} {why}") }
+    if change is :resolve { ended.add_all(standing.holds) }
+    if change is :release(reason) { ended.swap_remove(reason) }
     standing.apply(change)
-    if change is :hold(reason) { unreleased.add(reason) }
-    if change is :release(reason) { unreleased.swap_remove(reason) }
     events.push(Event { at: times.instant_of(row.at), change })
   }
 
@@ -276,10 +278,11 @@ fn assemble(id: Str, rows: [Row]) -> Ticket {
 }
 
 // Says why a change makes no sense, which suggests that a row is missing, repeated or mistyped.
-fn objection(standing: Standing, unreleased: Set<Text>, change: Change) -> Text? {
+fn objection(standing: Standing, ended: Set<Text>, change: Change) -> Text? {
   match change {
     :hold(reason) if standing.holds.has(reason) => "is already on hold for `{reason}`"
-    :release(reason) if not unreleased.has(reason) => "isn't on hold for `{reason}`"
+    :release(reason) if not standing.holds.has(reason) and not ended.has(reason) =>
+      "isn't on hold for `{reason}`"
     :resolve if standing.is_resolved => "is already resolved"
     :reopen if not standing.is_resolved => "isn't resolved, so it can't be reopened"
     else => none
