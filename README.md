@@ -64,7 +64,7 @@ reversed, with its header kept on top. Other columns are ignored.
 | `release` | reason | Ends the hold with that reason, unless a resolution already has. |
 | `move` | calendar | The remaining time follows that calendar. |
 | `resolve` | | Stops the clock until the ticket is reopened, and ends every hold that it has. |
-| `reopen` | | Carries on from the time already used. Only a hold placed since the resolution stands. |
+| `reopen` | | Carries on from the time already used, unless it has been held since. |
 
 A cell in one of these six columns has to stay on one line, so that stray quotes can't hide rows in
 it. Other columns may span lines, as notes do, and stray quotes there can't be told from a note. If
@@ -80,7 +80,7 @@ Proved, for any bytes in the files:
 - The program never panics. Making sense of the files' contents and working out the report both
   come to an end, so each ticket gets an answer, or a mistake is reported.
 - A file that isn't UTF-8 is refused, with the first line that isn't.
-- No value is ever taken from a cell that runs over more than one line.
+- The code that reads a row's values is never given a row with an LF in one of its six used cells.
 
 Proved, for each ticket's rows once they've been read:
 
@@ -116,7 +116,8 @@ Only tested:
   they're given. Generated calendars are read back. A stray byte is tried at each place in a sample,
   and one wrong row is hidden among generated ones. Each kind of line ending is tried, and so are
   generated extra columns. Stray quotes are tried in each used column of each pair of rows in a
-  sample. That they can't hide a row behind an unusual line break, such as a lone CR, is only tested.
+  sample, with each kind of line ending between them.
+- Refusing a line break in a used column's heading or in a blank row.
 - Gathering each ticket's rows from the files, and listing tickets in the order of their first rows.
 - How lengths, deadlines, the Clock column and the last line are written, and the table's layout.
 - The command line, the exit codes, and passing the files and the named moment to the proved code.
