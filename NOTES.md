@@ -7,18 +7,25 @@ None.
 ## Rules that must always hold
 
 1. A second counts only if the ticket's calendar is open then, by its local hours, holidays and
-   offset. Every such second counts, unless the ticket is on hold or resolved.
+   offset. Every such second counts, unless the ticket is on hold or resolved. The calendar is its
+   priority's, while that names one, and otherwise its own, from its opening or its latest move.
 2. A second under several holds is excluded only once, and the clock resumes when the last hold
    ends.
-3. Moving a ticket never changes the seconds already used. Only the remainder follows the new hours.
-4. A ticket is called late only when its counted time exceeds its allowance.
-5. The deadline is the first moment at which the whole allowance has been used.
-6. What happens after the second that I name doesn't change a ticket's figures for that second.
+3. Moving a ticket never changes the seconds already used. Only the remainder follows the new hours,
+   whenever no priority names a calendar.
+4. A ticket is called late only when its counted time exceeds its allowance. That's the allowance in
+   force at the named moment: the ticket's present length plus all of its extensions so far.
+5. The deadline is the first moment at which the whole of that allowance has been used.
+6. What happens after the second that I name, including a change of priority or allowance, alters
+   nothing in that second's report.
 7. A mistake in a file is pointed out by its line, and never turned into a wrong report.
 8. A hold that was placed before a resolution never stops the clock after it.
 9. If no hold is in force at any of a ticket's resolutions, each of its holds stops the clock from
    when it's placed until its release.
 10. No row is ever lost inside a cell that the program uses.
+11. No change of allowance hides a missed deadline. Once a ticket's report says `LATE`, every report
+    for a later moment says `LATE` or `earlier`, and only such a ticket is ever marked `earlier`.
+12. Changing a priority or an allowance never changes the seconds already used.
 
 ## Other rules
 
@@ -34,6 +41,17 @@ None.
   changes nothing. If the reason has been held again meanwhile, the release ends the new hold.
 - Holds outlast a move. Holds, releases and moves are accepted while a ticket is resolved, and a
   hold that's placed then stops the clock after a reopening.
+- `allow` and `extend` are accepted while a ticket is on hold or resolved, and neither starts or
+  stops the clock. An `allow` may repeat what the ticket already has. Each `extend` row adds its
+  length, even if it repeats another, and their total has no limit.
+- A malformed `priority` line, a repeated name and an unknown calendar are mistakes at that line,
+  even if no ticket has the priority. An unknown priority, or any priority in an `extend`, is a
+  mistake at its row.
+- A `priority` line among a calendar's lines doesn't end that calendar. All of its words after `on`
+  are the calendar's name.
+- `earlier` goes by the reports for whole seconds, each after all of that second's events. So a cut
+  that's undone within the same second leaves no mark, and nor does an extension at the deadline, or
+  in the very second that would first have said `LATE`.
 - Files are UTF-8, and their lines end in LF or CR LF. Any other line break (a lone CR, VT, FF, NEL,
   U+2028 or U+2029) is a mistake, even in a comment or a column's name. A row's cell may hold one,
   unless its column is used and it also has enough commas to hide a row.
@@ -52,8 +70,8 @@ None.
   open early on Monday, and not from 03:00 on Saturday.
 - An hour that the clocks repeat counts twice if it's open, and one that they skip doesn't count.
 - Opening hours that overlap count once. A span that starts and ends at the same time is refused.
-- Ticket names, calendar names and reasons are case-sensitive, and spaces around a cell are dropped.
-  Column names, events and weekdays can be in any case.
+- Reasons and the names of tickets, calendars and priorities are case-sensitive, and spaces around a
+  cell are dropped. Column names, events and weekdays can be in any case.
 - In a calendar file, `#` always starts a comment, so a name can't contain one. Several spaces in a
   name become one, which is how a ticket's row has to write it.
 - A column that the program uses can appear only once. Other columns may share a name.
