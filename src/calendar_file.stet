@@ -1,11 +1,21 @@
-// Reads files of calendars. README.md describes the format.
+// Reads files of calendars and priorities. README.md describes the format.
 import time
 import ./calendar { Calendar, OffsetChange }
 import ./mistake { Place }
-import ./times { Instant }
+import ./promise { Priority, Promise }
+import ./times { Instant, Seconds }
 import ./week { Shift, ShiftLength, Week, minutes_per_day }
 
-pub type Calendars = Map<Text, Frozen<Calendar>>
+// All that the calendar files define, by name.
+pub data Definitions { calendars: Map<Text, Frozen<Calendar>>, priorities: Map<Text, Promise> }
+
+// The files that have been read. A priority may name a calendar from one that's still to come.
+pub type CalendarFiles {
+  calendars: Map<Text, Frozen<Calendar>>,
+  priority_lines: Map<Text, PriorityLine>,
+}
+
+type PriorityLine { place: Place, length: Seconds, calendar_name: Text? }
 
 type Weekday = mon | tue | wed | thu | fri | sat | sun
 type DayOfWeek = Int where 0 <= it < 7
@@ -21,7 +31,11 @@ type Draft {
   offset_changes: Map<Instant, time.Offset> = Map(),
 }
 
-pub fn add_calendars(edit calendars: Calendars, file: Str, contents: [u8]) {
+pub fn CalendarFiles.new() -> CalendarFiles {
+  CalendarFiles { calendars: Map(), priority_lines: Map() }
+}
+
+pub fn CalendarFiles.add_file(edit self, file: Str, contents: [u8]) {
   claim terminates
   claim if succeeds { is_utf8(contents) }
 
@@ -35,6 +49,8 @@ pub fn add_calendars(edit calendars: Calendars, file: Str, contents: [u8]) {
     if words[0] == "calendar" {
       if words.size == 1 { fail place.mistake("the calendar needs a name") }
       drafts.push(Draft { name: words[1..].join(" "), place })
+    } else if words[0] == "priority" {
+      @add_priority(words, place)
     } else {
       edit draft = drafts.last() else fail place.mistake("expected `calendar NAME` first")
       draft.add_line(words, place)
@@ -42,12 +58,50 @@ pub fn add_calendars(edit calendars: Calendars, file: Str, contents: [u8]) {
   }
 
   for draft in drafts {
-    if calendars.has(draft.name) {
+    if @calendars.has(draft.name) {
       fail draft.place.mistake("there's already a calendar named `{draft.name}`")
     }
 
-    calendars[draft.name] = Frozen.of(draft.finish())
+    @calendars[draft.name] = Frozen.of(draft.finish())
   }
+}
+
+fn CalendarFiles.add_priority(edit self, words: [Str], place: Place) {
+  calendar_name: Text? = match words {
+    [_, _, _] => none
+    [_, _, _, "on", _, ..] => words[4..].join(" ")
+    else => fail place.mistake("expected `priority NAME 4h` or `priority NAME 4h on CALENDAR`")
+  }
+
+  name = words[1]
+  if times.parse_length(name) is not none {
+    fail place.mistake("`{name}` is a length, so it can't be a priority's name")
+  }
+
+  length = times.parse_length(words[2]) else fail place.mistake("`{words[2]}` {times.not_a_length}")
+  if @priority_lines.has(name) {
+    fail place.mistake("there's already a priority named `{name}`")
+  }
+
+  @priority_lines[name] = PriorityLine { place, length, calendar_name }
+}
+
+// Finds the priorities' calendars, once every file has been added.
+pub fn CalendarFiles.definitions(self) -> Definitions {
+  claim terminates
+
+  var definitions = Definitions { calendars: @calendars, priorities: Map() }
+  for name, line in @priority_lines {
+    calendar = line.calendar_name.map(wanted => definitions.calendar(wanted, line.place))
+    priority = Frozen.of(Priority { name, calendar })
+    definitions.priorities[name] = Promise { length: line.length, priority }
+  }
+
+  definitions
+}
+
+pub fn Definitions.calendar(self, name: Str, place: Place) -> Frozen<Calendar> {
+  @calendars.get(name) else fail place.mistake("there's no calendar named `{name}`")
 }
 
 fn Draft.add_line(edit self, words: [Str], place: Place) {
@@ -64,7 +118,8 @@ fn Draft.add_line(edit self, words: [Str], place: Place) {
       @add_offset_change(read_offset(offset, place), words[3..].join(" "), place)
     }
     ["offset", ..] => fail place.mistake("expected `offset +01:00` or `offset +01:00 from TIME`")
-    else => fail place.mistake("`{words[0]}` isn't one of calendar, hours, holiday and offset")
+    else =>
+      fail place.mistake("`{words[0]}` isn't one of calendar, hours, holiday, offset and priority")
   }
 }
 

@@ -1,12 +1,8 @@
 import random
 import ./mistake { Mistake }
-import ./samples { london }
+import ./samples { definitions_in, hour, london }
 
-fn read_calendars(text: Str) -> Calendars {
-  var calendars: Calendars = Map()
-  add_calendars(edit calendars, "c", text)
-  calendars
-}
+fn read_calendars(text: Str) -> Map<Text, Frozen<Calendar>> { definitions_in(text).calendars }
 
 fn complaint(text: Str) -> Text {
   _ = read_calendars(text) catch mistake { return mistake.describe() }
@@ -47,7 +43,7 @@ test "a span needs two different times of day" {
 }
 
 table BadLine | line: Str                                   | message: Str {
-  unknown     | "open 9-5"                                  | "`open` isn't one of calendar, hours, holiday and offset"
+  unknown     | "open 9-5"                                  | "`open` isn't one of calendar, hours, holiday, offset and priority"
   no_name     | "calendar"                                  | "the calendar needs a name"
   same_name   | "calendar a"                                | "there's already a calendar named `a`"
   no_hours    | "calendar b\noffset +00:00"                 | "`b` has no `hours` line"
@@ -77,11 +73,63 @@ expect complaint("\nhours mon 09:00-17:00") == "c:2: expected `calendar NAME` fi
 
 test "a calendar can't be defined again in another file" {
   text = "\ncalendar a\nhours mon 09:00-17:00\noffset +00:00"
-  var calendars = read_calendars(text)
-  expect add_calendars(edit calendars, "d", text) fails Mistake {
-    place: Place { file: "d", line: 2 },
-    ..,
+  var files = CalendarFiles.new()
+  files.add_file("c", text)
+  expect files.add_file("d", text) fails Mistake { place: Place { file: "d", line: 2 }, .. }
+}
+
+test "a priority may stand on any line of any file, and belongs to no calendar" {
+  plain: List<Text> = ["calendar a", "hours mon 09:00-17:00", "offset +00:00"]
+  var files = [plain, ["calendar St John's", "hours sun 09:00-12:00", "offset -03:30"], plain]
+  files[2][0] = "calendar b"
+  calendars = read_calendars(files.flat_map(lines => lines).join("\n"))
+  files[each(0..3)].insert(each(0..=3), "  priority Urgent 1h30m on St  John's  # all week")
+  files[0].push("priority urgent 8h")
+
+  var read = CalendarFiles.new()
+  for lines in files { read.add_file("c", lines.join("\n")) }
+  moving = Frozen.of(Priority { name: "Urgent", calendar: calendars["St John's"] })
+  staying = Frozen.of(Priority { name: "urgent", calendar: none })
+  priorities: Map<Text, Promise> = Map.of_pairs([
+    ("Urgent", Promise { length: 5400, priority: moving }),
+    ("urgent", Promise { length: 8 * hour, priority: staying }),
+  ])
+  expect read.definitions() == Definitions { calendars, priorities }
+}
+
+test "a priority's name is any word that isn't a length" {
+  name = each("1", "2d", "8H", "on", "calendar", "priority", "dringend!")
+  expect definitions_in("priority {name} 0s").priorities.keys() == [name]
+}
+
+table BadPriority | line: Str                  | message: Str {
+  bare            | "priority"                 | "expected `priority NAME 4h`"
+  no_length       | "priority low"             | "expected `priority NAME 4h`"
+  two_words       | "priority very low 8h"     | "expected `priority NAME 4h`"
+  no_on           | "priority low 8h in a"     | "expected `priority NAME 4h`"
+  no_calendar     | "priority low 8h on # a"   | "expected `priority NAME 4h`"
+  days            | "priority low 2d"          | "`2d` isn't a length"
+  another_name    | "priority low high"        | "`high` isn't a length"
+  named_as_length | "priority 90m 8h"          | "`90m` is a length"
+  repeated        | "priority high 2h"         | "there's already a priority named `high`"
+  unknown         | "priority low 8h on A"     | "there's no calendar named `A`"
+  extra_word      | "priority low 8h on a too" | "there's no calendar named `a too`"
+}
+
+test "a wrong priority is reported with its file and line" {
+  bad = each(BadPriority.all)
+  var files = CalendarFiles.new()
+  {
+    files.add_file("c", "priority high 2h")
+    files.add_file("d", "\n{bad.line}\n")
+    files.add_file("e", "calendar a\nhours mon 09:00-17:00\noffset +00:00")
+    _ = files.definitions()
+  } catch found {
+    expect found.describe().starts_with("d:2: {bad.message}")
+    return
   }
+
+  panic("it was accepted")
 }
 
 // One `hours` line. A range of days may wrap around the week, and a span may pass midnight.

@@ -5,7 +5,7 @@ import cli
 import io
 import system
 import time
-import ./calendar_file { Calendars }
+import ./calendar_file { CalendarFiles, Definitions }
 import ./mistake { Mistake }
 import ./report
 import ./ticket { Ticket }
@@ -15,7 +15,7 @@ import ./times { Instant }
 // Reports each support ticket's working time used, time left and deadline.
 data Options {
   tickets: Files,  // CSV files with the columns ticket, time, event, calendar, allowance and reason
-  calendars: Files,  // a file of calendars
+  calendars: Files,  // a file of calendars and priorities
   at: Text?,  // the moment to report on, such as 2027-01-06T09:30+01:00 (default: now)
 }
 
@@ -25,14 +25,16 @@ Options is cli.Cli {
   tickets as "TICKETS", calendars as "-c --calendars FILE", at as "--at TIME"
 }
 
-fn read_tickets(options: Options) -> List<Ticket> {
-  var calendars: Calendars = Map(), histories = Histories.new()
-  for file in options.calendars {
-    calendar_file.add_calendars(edit calendars, file.text(), io.read(file.path()))
-  }
+fn read_definitions(files: Files) -> Definitions {
+  var calendar_files = CalendarFiles.new()
+  for file in files { calendar_files.add_file(file.text(), io.read(file.path())) }
+  calendar_files.definitions()
+}
 
-  for file in options.tickets {
-    histories.add_file(calendars, file.text(), io.read(file.path()))
+fn read_tickets(files: Files, defined: Definitions) -> List<Ticket> {
+  var histories = Histories.new()
+  for file in files {
+    histories.add_file(defined, file.text(), io.read(file.path()))
   }
 
   histories.tickets()
@@ -54,7 +56,7 @@ fn report_error(exit_code: u8, message: Str) -> u8 {
 fn main() -> u8 {
   options = cli.read<Options>("ticket-timer") catch e { return cli.report(e) }
   now = chosen_moment(options.at) else return report_error(2, "--at {times.not_a_time}")
-  tickets = read_tickets(options) catch failure {
+  tickets = read_tickets(options.tickets, read_definitions(options.calendars)) catch failure {
     return match failure {
       Mistake(found) => report_error(1, found.describe())
       io.Error(e) => report_error(2, "{e}")

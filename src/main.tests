@@ -1,6 +1,7 @@
 // These tests run the real main on a simulated machine.
 import tasks
 import server/scenarios { CommandResult, run_command, start_command, write_file }
+import ./samples
 
 const example_calendars: [u8] = embed "../examples/calendars.txt"
 const example_tickets: [u8] = embed "../examples/tickets.csv"
@@ -190,6 +191,24 @@ test "a note may span lines, and a reason may be quoted" with scenarios {
   })
 }
 
+test "a priority's calendar has to be defined" with scenarios {
+  calendars = """
+    priority high 2h on london
+    calendar london
+      hours mon-fri 09:00-17:00
+      offset +00:00
+    priority urgent 4h on always
+    """
+  with_tool(() => {
+    write_file("c.txt", calendars)
+    write_file("t.csv", "{header}\nA,2027-03-01T09:00Z,open,london,8h,\n")
+    expect run_command("-c c.txt t.csv --at 2027-03-01T16:00Z") == CommandResult {
+      exit_code: 1,
+      stderr: "ticket-timer: c.txt:5: there's no calendar named `always`\n",
+    }
+  })
+}
+
 test "a ticket's name can't forge a line of the report" with scenarios {
   with_tool(() => {
     write_file("odd", "{header}\n\"A\rB\u{1b}[2J\",2027-03-25T14:00Z,open,tokyo,99999999h,")
@@ -273,10 +292,9 @@ fn damaged(original: [u8], index: Size, new_byte: u8?) -> List<u8> {
 }
 
 fn report_or_mistake(calendar_bytes: [u8], ticket_bytes: [u8], now: Instant) -> Mistake? {
-  var calendars: Calendars = Map(), histories = Histories.new()
+  var histories = Histories.new()
   {
-    calendar_file.add_calendars(edit calendars, "c", calendar_bytes)
-    histories.add_file(calendars, "t", ticket_bytes)
+    histories.add_file(samples.definitions_in(calendar_bytes), "t", ticket_bytes)
     _ = report.report(histories.tickets(), now)
   } catch found {
     return found

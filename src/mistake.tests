@@ -1,7 +1,7 @@
 // Puts one mistake into good files, and expects its very line to be named.
 import random
-import ./calendar_file { Calendars }
 import ./exports { Record, Sketch }
+import ./samples { definitions_in }
 import ./ticket { Ticket }
 import ./ticket_file { Histories }
 
@@ -11,6 +11,7 @@ const good_calendars = """
   hours mon-fri,sun 09:00-12:30 22:00-06:00
   holiday 2027-03-26 2027-03-29
   offset -03:30
+  priority _ 1h30m on _
   offset +01:00 from 2027-03-28T01:00:30Z
   """
 
@@ -25,10 +26,10 @@ const good_tickets = """
   """
 
 fn place_of_mistake(calendar_bytes: [u8], ticket_files: [(Text, List<u8>)]) -> Place? {
-  var calendars: Calendars = Map(), histories = Histories.new()
+  var histories = Histories.new()
   {
-    calendar_file.add_calendars(edit calendars, "c", calendar_bytes)
-    for (name, contents) in ticket_files { histories.add_file(calendars, name, contents) }
+    defined = definitions_in(calendar_bytes)
+    for (name, contents) in ticket_files { histories.add_file(defined, name, contents) }
     _ = histories.tickets()
   } catch found {
     return found.place
@@ -139,10 +140,9 @@ fn ended(lines: [Text], from: Int, to: Int, ending: Str) -> Text {
 
 // A ticket holds its calendars, so comparing tickets compares those too.
 fn tickets_in(calendar_text: Str, ticket_text: Str) -> List<Ticket>? {
-  var calendars: Calendars = Map(), histories = Histories.new()
+  var histories = Histories.new()
   {
-    calendar_file.add_calendars(edit calendars, "c", calendar_text)
-    histories.add_file(calendars, "t", ticket_text)
+    histories.add_file(definitions_in(calendar_text), "t", ticket_text)
     histories.tickets()
   } catch _ {
     return none

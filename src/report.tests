@@ -5,7 +5,7 @@ import random
 import ./exports {
   Action, History, Sketch, TickOfDay, clock_text, moment_of, offset_text, tick_length,
 }
-import ./calendar_file { Calendars }
+import ./samples
 import ./ticket_file { Histories }
 
 type Tick = Int where 0 <= it <= 500
@@ -150,10 +150,10 @@ test "the report matches a model, for tickets that are mixed up in several files
   histories = List.filled_by(sketches.size, n => sketches[n].history("T{n}", has_odd_seconds))
   records = exports.mixed_records(histories, edit rng)
 
-  var calendars: Calendars = Map(), read = Histories.new()
-  calendar_file.add_calendars(edit calendars, "c", home.file_text("home") + away.file_text("away"))
+  defined = samples.definitions_in(home.file_text("home") + away.file_text("away"))
+  var read = Histories.new()
   for file in exports.export_files(records, edit rng) {
-    read.add_file(calendars, file.name, file.text)
+    read.add_file(defined, file.name, file.text)
   }
 
   tickets = read.tickets()

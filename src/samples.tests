@@ -1,6 +1,7 @@
 // Calendars and times that several modules' tests use.
 import time
 import ./calendar { Calendar, OffsetChange }
+import ./calendar_file { CalendarFiles, Definitions }
 import ./times { Instant }
 import ./week { Shift, Week }
 
@@ -47,4 +48,11 @@ pub fn tokyo() -> Calendar {
     first_offset: 9 * 60,
     offset_changes: [],
   }
+}
+
+// Reads one calendar file, which is named c.
+pub fn definitions_in(contents: [u8]) -> Definitions {
+  var files = CalendarFiles.new()
+  files.add_file("c", contents)
+  files.definitions()
 }

@@ -3,7 +3,7 @@ import csv
 import time
 import unicode
 import ./calendar { Calendar }
-import ./calendar_file { Calendars }
+import ./calendar_file { Definitions }
 import ./mistake { Mistake, Place }
 import ./ticket { Change, Event, Standing, Ticket, is_held_for, is_resolved_after, is_unreleased }
 import ./times { Seconds }
@@ -30,7 +30,7 @@ pub type Histories { rows: Map<Text, List<Row>> }
 
 pub fn Histories.new() -> Histories { Histories { rows: Map() } }
 
-pub fn Histories.add_file(edit self, calendars: Calendars, file: Str, contents: [u8]) {
+pub fn Histories.add_file(edit self, defined: Definitions, file: Str, contents: [u8]) {
   claim terminates
   claim if succeeds { is_utf8(contents) }
 
@@ -52,7 +52,7 @@ pub fn Histories.add_file(edit self, calendars: Calendars, file: Str, contents: 
       cells = Cells { names, row: reader.row }
       id = cells.get(:ticket)
       if id.is_empty() { fail place.mistake("the row names no ticket") }
-      row = read_row(cells, calendars, place)
+      row = read_row(cells, defined, place)
       @rows.get_or_insert(id, []).push(row)
     }
   } catch csv.ParseError(e) {
@@ -124,15 +124,15 @@ fn Cells.get(self, column: Column) -> Str {
   unicode.trim(@row[@names.find(column.name) else never])
 }
 
-fn read_row(cells: Cells, calendars: Calendars, place: Place) -> Row {
+fn read_row(cells: Cells, defined: Definitions, place: Place) -> Row {
   at = times.parse_timestamp(cells.get(:time))
     else fail place.mistake("`{cells.get(:time)}` {times.not_a_time}")
   kind = read_kind(cells, place)
   entry: Entry = match kind {
-    :open => :opening(read_calendar(cells, calendars, place), read_allowance(cells, place))
+    :open => :opening(defined.calendar(cells.get(:calendar), place), read_allowance(cells, place))
     :hold => :change(:hold(cells.get(:reason)))
     :release => :change(:release(cells.get(:reason)))
-    :move => :change(:move(read_calendar(cells, calendars, place)))
+    :move => :change(:move(defined.calendar(cells.get(:calendar), place)))
     :resolve => :change(:resolve)
     :reopen => :change(:reopen)
   }
@@ -157,11 +157,6 @@ fn read_kind(cells: Cells, place: Place) -> Kind {
   }
 
   kind
-}
-
-fn read_calendar(cells: Cells, calendars: Calendars, place: Place) -> Frozen<Calendar> {
-  name = cells.get(:calendar)
-  calendars.get(name) else fail place.mistake("there's no calendar named `{name}`")
 }
 
 fn read_allowance(cells: Cells, place: Place) -> Seconds {

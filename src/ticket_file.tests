@@ -4,9 +4,10 @@ const header = "ticket,time,event,calendar,allowance,reason"
 const opening = "A,2027-01-04T09:00Z,open,london,8h,"
 
 fn read_tickets(files: [Str]) -> List<Ticket> {
-  calendars: Calendars = Map.of([london(), tokyo()], region => (region.name, Frozen.of(region)))
+  calendars = Map.of([london(), tokyo()], region => (region.name, Frozen.of(region)))
+  defined = Definitions { calendars, priorities: Map() }
   var histories = Histories.new()
-  for text in files { histories.add_file(calendars, "t", text) }
+  for text in files { histories.add_file(defined, "t", text) }
   histories.tickets()
 }
 

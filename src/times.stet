@@ -23,6 +23,7 @@ table Unit | letter: Ascii | seconds: Int {
 }
 
 pub const not_a_time = "isn't a time with an offset, such as 2027-01-06T09:30:00+01:00"
+pub const not_a_length = "isn't a length, such as 8h or 1h30m"
 
 // Reads an RFC 3339 timestamp, whose seconds may be left out.
 pub fn parse_timestamp(text: Str) -> time.Timestamp? {

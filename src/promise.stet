@@ -1,0 +1,8 @@
+// What the help desk promises a ticket: a length of working time, which may come from a priority.
+import ./calendar { Calendar }
+import ./times { Seconds }
+
+// If a priority has a calendar, its tickets' clocks follow that in place of their own.
+pub data Priority { name: Text, calendar: Frozen<Calendar>? }
+
+pub data Promise { length: Seconds, priority: Frozen<Priority>? = none }
