@@ -40,6 +40,12 @@ fn read_tickets(files: Files, defined: Definitions) -> List<Ticket> {
   histories.tickets()
 }
 
+fn report_on_files(options: Options, now: Instant) -> Text {
+  defined = read_definitions(options.calendars)
+  tickets = read_tickets(options.tickets, defined)
+  report.report(tickets, now, shows_priorities: not defined.priorities.is_empty())
+}
+
 fn chosen_moment(at: Text?) -> Instant? {
   if at is some(text) {
     times.parse_instant(text)
@@ -56,14 +62,14 @@ fn report_error(exit_code: u8, message: Str) -> u8 {
 fn main() -> u8 {
   options = cli.read<Options>("ticket-timer") catch e { return cli.report(e) }
   now = chosen_moment(options.at) else return report_error(2, "--at {times.not_a_time}")
-  tickets = read_tickets(options.tickets, read_definitions(options.calendars)) catch failure {
+  text = report_on_files(options, now) catch failure {
     return match failure {
       Mistake(found) => report_error(1, found.describe())
       io.Error(e) => report_error(2, "{e}")
     }
   }
 
-  io.with_stdout(add => add(report.report(tickets, now))) catch e {
+  io.with_stdout(add => add(text)) catch e {
     return report_error(3, "the report is incomplete: {e}")
   }
 

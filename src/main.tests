@@ -191,6 +191,58 @@ test "a note may span lines, and a reason may be quoted" with scenarios {
   })
 }
 
+// The priorities are in a file of their own, which comes before the calendars.
+fn run_with_priorities(day_and_time: Str, lines: [Str]) -> CommandResult {
+  priorities = """
+    priority low 24h
+    priority normal 8h
+    priority high 2h
+    priority urgent 4h on always
+    """
+  calendars = """
+    calendar london
+      hours mon-fri 09:00-17:00
+      offset +00:00
+    calendar tokyo
+      hours mon-fri 09:00-18:00
+      offset +09:00
+    calendar always
+      hours mon-sun 00:00-24:00
+      offset +00:00
+    """
+  write_file("p.txt", priorities)
+  write_file("c.txt", calendars)
+  write_file("t.csv", "{lines.join("\n")}\n")
+  run_command("-c p.txt -c c.txt t.csv --at 2027-03-{day_and_time}Z")
+}
+
+test "a priority gives its length and calendar, and a `priority` column doesn't" with scenarios {
+  rows = """
+    A,2027-03-05T16:00Z,open,london,normal,,urgent
+    B,2027-03-05T16:00Z,open,london,urgent,,low
+    B,2027-03-05T17:30Z,move,tokyo,,,low
+    C,2027-03-05T16:00Z,open,london,2h,,urgent
+    """
+  expected = """
+    Ticket  Calendar  Priority     Used     Left  Late  Deadline              Clock
+    A       london    normal    1:00:00  7:00:00  no    2027-03-08 16:00:00Z  out of hours
+    B       always    urgent    3:00:00  1:00:00  no    2027-03-05 20:00:00Z  running
+    C       london    -         1:00:00  1:00:00  no    2027-03-08 10:00:00Z  out of hours
+
+    At 2027-03-05 19:00:00Z: 3 tickets, 0 late.
+    """
+  with_tool(() => {
+    expect run_with_priorities("05T19:00", ["{header},priority", rows]) == printed(expected)
+  })
+}
+
+test "the Priority column is there even if no ticket has a priority" with scenarios {
+  with_tool(() => {
+    output = run_with_priorities("01T10:00", [header, "A,2027-03-01T09:00Z,open,london,8h,"]).stdout
+    expect output.starts_with("Ticket  Calendar  Priority  ")
+  })
+}
+
 test "a priority's calendar has to be defined" with scenarios {
   calendars = """
     priority high 2h on london
@@ -295,7 +347,7 @@ fn report_or_mistake(calendar_bytes: [u8], ticket_bytes: [u8], now: Instant) -> 
   var histories = Histories.new()
   {
     histories.add_file(samples.definitions_in(calendar_bytes), "t", ticket_bytes)
-    _ = report.report(histories.tickets(), now)
+    _ = report.report(histories.tickets(), now, shows_priorities: true)
   } catch found {
     return found
   }

@@ -1,13 +1,17 @@
 // Lays out the tickets' timers as a table.
 import unicode
 import ./calendar { Calendar }
-import ./ticket { Standing, Ticket, calendar_after }
+import ./ticket { Standing, Ticket }
 import ./timer { Deadline, Reading }
 import ./times { Instant, format_length }
 
-const headings: List<Text> = ["Ticket", "Calendar", "Used", "Left", "Late", "Deadline", "Clock"]
+const headings: List<Text> = [
+  "Ticket", "Calendar", "Priority", "Used", "Left", "Late", "Deadline", "Clock",
+]
 
-pub fn report(tickets: [Ticket], now: Instant) -> Text {
+const priority_column = 2
+
+pub fn report(tickets: [Ticket], now: Instant, shows_priorities: Bool) -> Text {
   claim terminates
 
   (rows, late) = tabulate(tickets, now)
@@ -17,25 +21,39 @@ pub fn report(tickets: [Ticket], now: Instant) -> Text {
     summary.add(", and {(tickets.size - shown).with_commas()} more not yet opened")
   }
 
-  "{unicode.format_table(rows, [:left, :left, :right, :right])}\n{summary}.\n"
+  "{lay_out(rows, shows_priorities)}\n{summary}.\n"
+}
+
+fn lay_out(take rows: List<List<Text>>, shows_priorities: Bool) -> Text {
+  proved require every row in rows { row.size == headings.size }
+
+  if shows_priorities {
+    return unicode.format_table(rows, [:left, :left, :left, :right, :right])
+  }
+
+  for edit row in rows { row.remove(priority_column) }
+  unicode.format_table(rows, [:left, :left, :right, :right])
 }
 
 spec fn opened_by(tickets: [Ticket], now: Int) -> [Ticket] {
   tickets.filter(ticket => ticket.opened <= now)
 }
 
-spec fn is_overdue(ticket: Ticket, now: Int) -> Bool { ticket.used_by(now) > ticket.allowance }
+spec fn is_overdue(ticket: Ticket, now: Int) -> Bool {
+  ticket.used_by(now) > ticket.first_promise.length
+}
 
 spec fn shows_figures(row: [Text], ticket: Ticket, now: Int) -> Bool {
-  [_, calendar_name, used, left, _, _, _] = row else return false
+  [_, calendar_name, priority, used, left, _, _, _] = row else return false
   seconds = ticket.used_by(now)
-  calendar_name == calendar_after(ticket.first_calendar, ticket.events_by(now)).name
+  calendar_name == ticket.calendar_at(now).name
+    and priority == (ticket.first_promise.priority?.name else "-")
     and used == format_length(seconds)
     and left
       == if is_overdue(ticket, now) {
-        "-{format_length(seconds - ticket.allowance)}"
+        "-{format_length(seconds - ticket.first_promise.length)}"
       } else {
-        format_length(ticket.allowance - seconds)
+        format_length(ticket.first_promise.length - seconds)
       }
 }
 
@@ -49,7 +67,7 @@ fn tabulate(tickets: [Ticket], now: Instant) -> (List<List<Text>>, Size) {
 
   // No ticket is called late unless it is, and no late ticket is missed.
   claim every index, ticket in listed {
-    result.0[1 + index] is [id, _, _, _, verdict, _, _]
+    result.0[1 + index] is [id, _, _, _, _, verdict, _, _]
       and id == ticket.id
       and verdict == if is_overdue(ticket, now) { "LATE" } else { "no" }
   }
@@ -81,11 +99,12 @@ fn tabulate(tickets: [Ticket], now: Instant) -> (List<List<Text>>, Size) {
 fn cells(id: Str, reading: Reading, now: Instant) -> List<Text> {
   [
     id,
-    reading.standing.calendar.name,
+    reading.standing.calendar().name,
+    reading.standing.priority?.name else "-",
     format_length(reading.used),
     if reading.left < 0 { "-{format_length(-reading.left)}" } else { format_length(reading.left) },
     if reading.is_late { "LATE" } else { "no" },
-    describe_deadline(reading.deadline, reading.standing.calendar),
+    describe_deadline(reading.deadline, reading.standing.calendar()),
     describe_clock(reading.standing, now),
   ]
 }
@@ -109,7 +128,7 @@ fn describe_clock(standing: Standing, now: Instant) -> Text {
     return "on hold: {standing.holds.keys().sorted().join("; ")}"
   }
 
-  if standing.calendar.is_open_at(now) { "running" } else { "out of hours" }
+  if standing.calendar().is_open_at(now) { "running" } else { "out of hours" }
 }
 
 // What happens after `now` changes no cell of a ticket's row.

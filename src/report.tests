@@ -164,7 +164,7 @@ test "the report matches a model, for tickets that are mixed up in several files
   event = records[rng.below(records.size)].at
   later = histories[0].opened + elapsed * tick_length + if has_odd_seconds { odd } else { 0 }
   for now in [later, event, max(event - 1, 0)] {
-    lines = report(tickets, moment_of(now).seconds()).lines()
+    lines = report(tickets, moment_of(now).seconds(), shows_priorities: false).lines()
     expect lines.map(line => line.words().list().join(" "))
       == expected_report(home, away, listed, now)
   }

@@ -1,6 +1,7 @@
 // A ticket's history, and where its events leave it.
 import ./calendar { Calendar }
-import ./times { Instant, Seconds }
+import ./promise { Priority, Promise }
+import ./times { Instant }
 
 // A hold and its release name the same reason. A resolution ends every hold that the ticket has.
 pub type Change = hold(Text) | release(Text) | move(Frozen<Calendar>) | resolve | reopen
@@ -11,7 +12,7 @@ pub data Ticket {
   id: Text,
   opened: Instant,
   first_calendar: Frozen<Calendar>,
-  allowance: Seconds,
+  first_promise: Promise,
   events: List<Event>,
 }
   where every event in events { opened <= event.at },
@@ -48,9 +49,9 @@ pub spec fn is_resolved_after(events: [Event]) -> Bool {
   }
 }
 
-pub spec fn calendar_after(first: Frozen<Calendar>, events: [Event]) -> Frozen<Calendar> {
+pub spec fn own_calendar_after(first: Frozen<Calendar>, events: [Event]) -> Frozen<Calendar> {
   last = events.last() else return first
-  if last.change is :move(to) { to } else { calendar_after(first, events[..events.size - 1]) }
+  if last.change is :move(to) { to } else { own_calendar_after(first, events[..events.size - 1]) }
 }
 
 pub spec fn is_stopped_after(events: [Event]) -> Bool {
@@ -87,9 +88,13 @@ pub spec fn Ticket.events_by(self, second: Int) -> [Event] {
   @events.filter(event => event.at <= second)
 }
 
+// The calendar that the clock follows.
+pub spec fn Ticket.calendar_at(self, second: Int) -> Frozen<Calendar> {
+  @first_promise.priority?.calendar else own_calendar_after(@first_calendar, @events_by(second))
+}
+
 pub spec fn Ticket.counts(self, second: Int) -> Bool {
-  past = @events_by(second)
-  not is_stopped_after(past) and calendar_after(@first_calendar, past).is_open(second)
+  not is_stopped_after(@events_by(second)) and @calendar_at(second).is_open(second)
 }
 
 pub spec fn Ticket.used_by(self, moment: Int) -> Int {
@@ -99,8 +104,8 @@ pub spec fn Ticket.used_by(self, moment: Int) -> Int {
 // Whether this is the first moment by which the whole allowance has been used.
 pub spec fn Ticket.runs_out_at(self, moment: Int) -> Bool {
   @opened <= moment
-    and @used_by(moment) == @allowance
-    and (moment == @opened or @used_by(moment - 1) < @allowance)
+    and @used_by(moment) == @first_promise.length
+    and (moment == @opened or @used_by(moment - 1) < @first_promise.length)
 }
 
 // Whether the two histories are the same up to `now`. After it, each may have any events, or none.
@@ -108,22 +113,31 @@ pub spec fn Ticket.agrees_until(self, other: Ticket, now: Int) -> Bool {
   @id == other.id
     and @opened == other.opened
     and @first_calendar == other.first_calendar
-    and @allowance == other.allowance
+    and @first_promise == other.first_promise
     and @events_by(now) == other.events_by(now)
 }
 
 // Where a ticket stands between two events.
 pub data Standing {
-  calendar: Frozen<Calendar>,
+  own_calendar: Frozen<Calendar>,
+  priority: Frozen<Priority>?,
   holds: Set<Text> = Set(),
   is_resolved: Bool = false,
 }
 
-pub spec fn Standing.follows(self, first: Frozen<Calendar>, events: [Event]) -> Bool {
-  @calendar == calendar_after(first, events)
-    and @is_resolved == is_resolved_after(events)
+pub spec fn Standing.follows(self, ticket: Ticket, events: [Event]) -> Bool {
+  @own_calendar == own_calendar_after(ticket.first_calendar, events)
+    and @priority == ticket.first_promise.priority
+    and @has_stops_of(events)
+}
+
+pub spec fn Standing.has_stops_of(self, events: [Event]) -> Bool {
+  @is_resolved == is_resolved_after(events)
     and every reason: Text { @holds.has(reason) == is_held_for(events, reason) }
 }
+
+// The calendar that the clock follows.
+pub fn Standing.calendar(self) -> Frozen<Calendar> { @priority?.calendar else @own_calendar }
 
 pub fn Standing.is_stopped(self) -> Bool { @is_resolved or not @holds.is_empty() }
 
@@ -131,7 +145,7 @@ pub fn Standing.apply(edit self, change: Change) {
   match change {
     :hold(reason) => _ = @holds.add(reason)
     :release(reason) => _ = @holds.swap_remove(reason)
-    :move(calendar) => @calendar = calendar
+    :move(calendar) => @own_calendar = calendar
     :resolve => {
       @is_resolved = true
       @holds = Set()

@@ -5,8 +5,9 @@ import unicode
 import ./calendar { Calendar }
 import ./calendar_file { Definitions }
 import ./mistake { Mistake, Place }
+import ./promise { Promise }
 import ./ticket { Change, Event, Standing, Ticket, is_held_for, is_resolved_after, is_unreleased }
-import ./times { Seconds }
+import ./times
 
 type Column = ticket | time | event | calendar | allowance | reason
 
@@ -21,7 +22,7 @@ table Kind | has_calendar: Bool | has_allowance: Bool | has_reason: Bool {
   reopen   | false              | false               | false
 }
 
-type Entry = opening(calendar: Frozen<Calendar>, allowance: Seconds) | change(Change)
+type Entry = opening(calendar: Frozen<Calendar>, promise: Promise) | change(Change)
 type Row { place: Place, at: time.Timestamp, entry: Entry }
 
 // The rows that have been read, by ticket. One ticket's rows may be spread over several files.
@@ -129,7 +130,8 @@ fn read_row(cells: Cells, defined: Definitions, place: Place) -> Row {
     else fail place.mistake("`{cells.get(:time)}` {times.not_a_time}")
   kind = read_kind(cells, place)
   entry: Entry = match kind {
-    :open => :opening(defined.calendar(cells.get(:calendar), place), read_allowance(cells, place))
+    :open =>
+      :opening(defined.calendar(cells.get(:calendar), place), read_promise(cells, defined, place))
     :hold => :change(:hold(cells.get(:reason)))
     :release => :change(:release(cells.get(:reason)))
     :move => :change(:move(defined.calendar(cells.get(:calendar), place)))
@@ -159,10 +161,12 @@ fn read_kind(cells: Cells, place: Place) -> Kind {
   kind
 }
 
-fn read_allowance(cells: Cells, place: Place) -> Seconds {
+fn read_promise(cells: Cells, defined: Definitions, place: Place) -> Promise {
   text = cells.get(:allowance)
-  times.parse_length(text)
-    else fail place.mistake("`{text}` isn't an allowance, such as 8h or 1h30m")
+  if times.parse_length(text) is some(length) { return Promise { length } }
+  defined.priorities.get(text) else fail place.mistake(
+    "`{text}` isn't an allowance, such as 8h or 1h30m, or a priority's name"
+  )
 }
 
 // Returns the tickets in the order of their first rows.
@@ -204,11 +208,11 @@ spec fn makes_sense(history: [Row]) -> Bool {
 
 spec fn is_ticket_of(ticket: Ticket, id: Str, history: [Row]) -> Bool {
   first = history.first() else return false
-  :opening(calendar, allowance) = first.entry else return false
+  :opening(calendar, promise) = first.entry else return false
   ticket.id == id
     and ticket.opened == first.at.to_parts().0
     and ticket.first_calendar == calendar
-    and ticket.allowance == allowance
+    and ticket.first_promise == promise
     and ticket.events == events_of(history)
 }
 
@@ -246,15 +250,16 @@ fn assemble(id: Str, rows: [Row]) -> Ticket {
 
   in_order = in_time_order(rows)
   first = in_order[0]
-  :opening(first_calendar, allowance) =
+  :opening(first_calendar, first_promise) =
     first.entry else fail first.place.mistake("{id} hasn't been opened by then")
 
-  var standing = Standing { calendar: first_calendar }, events = List<Event>()
+  var standing = Standing { own_calendar: first_calendar, priority: first_promise.priority }
+  var events = List<Event>()
   var ended = Set<Text>()  // The reasons of holds that a resolution ended, until they're released.
   for index in 1..in_order.size {
     invariant makes_sense(in_order[..index]) and events == events_of(in_order[..index])
     invariant events.size == index - 1
-    invariant standing.follows(first_calendar, events)
+    invariant standing.has_stops_of(events)
     invariant every reason: Text {
       is_unreleased(events, reason) == (standing.holds.has(reason) or ended.has(reason))
     }
@@ -269,7 +274,7 @@ fn assemble(id: Str, rows: [Row]) -> Ticket {
     events.push(Event { at: times.instant_of(row.at), change })
   }
 
-  Ticket { id, opened: times.instant_of(first.at), first_calendar, allowance, events }
+  Ticket { id, opened: times.instant_of(first.at), first_calendar, first_promise, events }
 }
 
 // Says why a change makes no sense, which suggests that a row is missing, repeated or mistyped.

@@ -27,7 +27,7 @@ test "rows are put in time order, across files, with columns found by name" {
     id: "A",
     opened: utc("2027-01-04 09:00"),
     first_calendar: Frozen.of(london()),
-    allowance: 8 * hour,
+    first_promise: Promise { length: 8 * hour },
     events: [
       Event { at: utc("2027-01-04 09:00"), change: :hold("parts, late") },
       Event { at: utc("2027-01-04 12:00"), change: :move(Frozen.of(tokyo())) },

@@ -25,9 +25,10 @@ pub fn read_timer(ticket: Ticket, now: Instant) -> Reading {
   require ticket.opened <= now
   claim never panics
   claim terminates
-  claim result.standing.follows(ticket.first_calendar, ticket.events_by(now))
-  claim result.used == ticket.used_by(now) and result.used + result.left == ticket.allowance
-  claim result.is_late == (ticket.used_by(now) > ticket.allowance)
+  claim result.standing.follows(ticket, ticket.events_by(now))
+  claim result.used == ticket.used_by(now)
+    and result.used + result.left == ticket.first_promise.length
+  claim result.is_late == (ticket.used_by(now) > ticket.first_promise.length)
   claim is_right_deadline(result, ticket, now)
 
   // Nobody is charged for more time than has passed, or called late before the deadline shown.
@@ -40,7 +41,7 @@ pub fn read_timer(ticket: Ticket, now: Instant) -> Reading {
   }
 
   timer = replay(ticket, now)
-  left = ticket.allowance - timer.used
+  left = ticket.first_promise.length - timer.used
   deadline = timer.deadline(left, now)
   if deadline is :ahead(moment) {
     proof forecast_comes_true(ticket, timer.standing, now, moment)
@@ -54,12 +55,13 @@ spec fn is_right_deadline(reading: Reading, ticket: Ticket, now: Int) -> Bool {
   is_waiting = left > 0 and not standing.is_resolved
   match reading.deadline {
     :reached(moment) => left <= 0 and moment <= now and ticket.runs_out_at(moment)
-    :ahead(moment) =>
-      is_waiting and standing.holds.is_empty() and standing.calendar.runs_out_at(now, left, moment)
+    :ahead(moment) => is_waiting
+      and standing.holds.is_empty()
+      and standing.calendar().runs_out_at(now, left, moment)
     :if_resumed(moment) => is_waiting
       and not standing.holds.is_empty()
-      and standing.calendar.runs_out_at(now, left, moment)
-    :after_year_9999 => is_waiting and standing.calendar.open_count(now, last_instant) < left
+      and standing.calendar().runs_out_at(now, left, moment)
+    :after_year_9999 => is_waiting and standing.calendar().open_count(now, last_instant) < left
     :met => left > 0 and standing.is_resolved
   }
 }
@@ -68,27 +70,31 @@ type Timer { standing: Standing, used: Seconds, ran_out: Instant? }
 
 spec fn Timer.is_right_at(self, ticket: Ticket, now: Int) -> Bool {
   @used == ticket.used_by(now) and match @ran_out {
-    some(moment) => @used >= ticket.allowance and moment <= now and ticket.runs_out_at(moment)
-    none => @used < ticket.allowance
+    some(moment) =>
+      @used >= ticket.first_promise.length and moment <= now and ticket.runs_out_at(moment)
+    none => @used < ticket.first_promise.length
   }
 }
 
 fn replay(ticket: Ticket, now: Instant) -> Timer {
   require ticket.opened <= now
   claim result.is_right_at(ticket, now)
-  claim result.standing.follows(ticket.first_calendar, ticket.events_by(now))
+  claim result.standing.follows(ticket, ticket.events_by(now))
 
   var since = ticket.opened
   var timer = Timer {
-    standing: Standing { calendar: ticket.first_calendar },
+    standing: Standing {
+      own_calendar: ticket.first_calendar,
+      priority: ticket.first_promise.priority,
+    },
     used: 0,
-    ran_out: if ticket.allowance == 0 { since } else { none },
+    ran_out: if ticket.first_promise.length == 0 { since } else { none },
   }
 
   past = ticket.events.partition_point(event => event.at <= now)
   for index, event in ticket.events[..past] {
     invariant since == if index == 0 { ticket.opened } else { ticket.events[index - 1].at }
-    invariant timer.standing.follows(ticket.first_calendar, ticket.events[..index])
+    invariant timer.standing.follows(ticket, ticket.events[..index])
 
     // The figures are right up to the last event that has been replayed.
     invariant timer.is_right_at(ticket, since)
@@ -107,19 +113,19 @@ fn replay(ticket: Ticket, now: Instant) -> Timer {
 fn Timer.run(edit self, ticket: Ticket, count: Size, from: Instant, to: Instant) {
   require from <= to
   proved require ticket.opened <= from and is_between_events(ticket, count, from, to)
-  proved require @standing.follows(ticket.first_calendar, ticket.events[..count])
+  proved require @standing.follows(ticket, ticket.events[..count])
   proved require @is_right_at(ticket, from)
   claim @is_right_at(ticket, to) and identical(@standing, old @standing)
 
   // Between two events, the time used grows by the calendar's working time, or not at all.
   proof used_between_events(ticket, count, @standing, from, to)
   if @standing.is_stopped() { return }
-  left = ticket.allowance - @used
-  @used += @standing.calendar.open_seconds(from, to)
-  if left > 0 and @used >= ticket.allowance {
-    moment = @standing.calendar.moment_after(from, left) else panic("that much time has passed")
+  left = ticket.first_promise.length - @used
+  @used += @standing.calendar().open_seconds(from, to)
+  if left > 0 and @used >= ticket.first_promise.length {
+    moment = @standing.calendar().moment_after(from, left) else panic("that much time has passed")
     if to < moment {
-      proof calendar.counts_add_up(@standing.calendar, from, to, moment - 1)
+      proof calendar.counts_add_up(@standing.calendar(), from, to, moment - 1)
     }
 
     proof used_between_events(ticket, count, @standing, from, moment)
@@ -131,13 +137,14 @@ fn Timer.run(edit self, ticket: Ticket, count: Size, from: Instant, to: Instant)
 fn Timer.deadline(self, left: Int, now: Instant) -> Deadline {
   if @ran_out is some(moment) { return :reached(moment) }
   if @standing.is_resolved { return :met }
-  moment = @standing.calendar.moment_after(now, left) else return :after_year_9999
+  moment = @standing.calendar().moment_after(now, left) else return :after_year_9999
   if @standing.holds.is_empty() { :ahead(moment) } else { :if_resumed(moment) }
 }
 
 // A move, or any other event, leaves alone the time that was used up to it.
 pub proof fn events_keep_time_used(before: Ticket, after: Ticket, event: Event, moment: Int) {
   require after.opened == before.opened and after.first_calendar == before.first_calendar
+  require after.first_promise == before.first_promise
   require after.events == before.events + [event] and moment <= event.at
   decreases moment - before.opened
   claim after.used_by(moment) == before.used_by(moment)
@@ -164,14 +171,14 @@ pub proof fn later_events_keep_reading(a: Ticket, b: Ticket, now: Instant) {
   }
 
   if first.deadline is :ahead(x) | :if_resumed(x) {
-    calendar.counts_add_up(first.standing.calendar, now, x, last_instant)
+    calendar.counts_add_up(first.standing.calendar(), now, x, last_instant)
     if second.deadline is :ahead(y) | :if_resumed(y) {
-      calendar_runs_out_once(first.standing.calendar, now, first.left, x, y)
+      calendar_runs_out_once(first.standing.calendar(), now, first.left, x, y)
     }
   }
 
   if second.deadline is :ahead(y) | :if_resumed(y) {
-    calendar.counts_add_up(first.standing.calendar, now, y, last_instant)
+    calendar.counts_add_up(first.standing.calendar(), now, y, last_instant)
   }
 }
 
@@ -217,8 +224,9 @@ proof fn calendar_runs_out_once(hours: calendar.Calendar, from: Int, length: Int
 
 proof fn forecast_comes_true(ticket: Ticket, standing: Standing, now: Int, moment: Int) {
   require ticket.opened <= now < moment and not standing.is_stopped()
-  require standing.follows(ticket.first_calendar, ticket.events_by(now))
-  require standing.calendar.runs_out_at(now, ticket.allowance - ticket.used_by(now), moment)
+  require standing.follows(ticket, ticket.events_by(now))
+  require standing.calendar()
+    .runs_out_at(now, ticket.first_promise.length - ticket.used_by(now), moment)
   claim if ticket.events.all(event => event.at <= now) { ticket.runs_out_at(moment) }
 
   if ticket.events.all(event => event.at <= now) {
@@ -252,11 +260,11 @@ proof fn filter_is_prefix(events: [Event], count: Int, second: Int) {
 
 proof fn used_between_events(ticket: Ticket, count: Int, standing: Standing, from: Int, to: Int) {
   require ticket.opened <= from <= to and is_between_events(ticket, count, from, to)
-  require standing.follows(ticket.first_calendar, ticket.events[..count])
+  require standing.follows(ticket, ticket.events[..count])
   decreases to - from
   claim ticket.used_by(to)
     == ticket.used_by(from)
-      + if standing.is_stopped() { 0 } else { standing.calendar.open_count(from, to) }
+      + if standing.is_stopped() { 0 } else { standing.calendar().open_count(from, to) }
 
   if from < to {
     used_between_events(ticket, count, standing, from, to - 1)

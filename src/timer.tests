@@ -1,3 +1,4 @@
+import ./promise { Promise }
 import ./samples { hour, london, tokyo, utc }
 import ./ticket { Change }
 
@@ -7,7 +8,7 @@ fn ticket_with(events: [(Str, Change)]) -> Ticket {
     id: "T-1",
     opened: january("04 09:00"),
     first_calendar: Frozen.of(london()),
-    allowance: 8 * hour,
+    first_promise: Promise { length: 8 * hour },
     events: events.map(((at, change)) => Event { at: january(at), change }),
   }
 }
@@ -84,7 +85,8 @@ test "a ticket that's resolved in time is never late" {
 
 test "the least and the greatest allowance" {
   now = january("04 09:00")
-  expect read_timer(Ticket { ..ticket_with([]), allowance: 0 }, now).deadline == :reached(now)
-  endless = Ticket { ..ticket_with([]), allowance: Int.max_value() }
+  immediate = Ticket { ..ticket_with([]), first_promise: Promise { length: 0 } }
+  expect read_timer(immediate, now).deadline == :reached(now)
+  endless = Ticket { ..ticket_with([]), first_promise: Promise { length: Int.max_value() } }
   expect read_timer(endless, now).deadline == :after_year_9999
 }
