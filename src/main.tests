@@ -243,6 +243,96 @@ test "the Priority column is there even if no ticket has a priority" with scenar
   })
 }
 
+test "`allow` replaces the length, and extensions add up and outlast it" with scenarios {
+  rows = """
+    A,2027-03-01T09:00Z,open,london,normal,
+    A,2027-03-01T12:00Z,allow,,high,
+    B,2027-03-01T09:00Z,open,london,normal,
+    B,2027-03-01T10:00Z,extend,,1h,
+    B,2027-03-01T10:30Z,extend,,30m,
+    B,2027-03-01T11:00Z,allow,,high,
+    C,2027-03-01T09:00Z,open,london,high,
+    C,2027-03-01T10:00Z,allow,,6h,
+    D,2027-03-01T09:00Z,open,london,normal,
+    D,2027-03-01T12:00:01Z,allow,,urgent,
+    """
+  expected = """
+    Ticket  Calendar  Priority     Used      Left  Late  Deadline              Clock
+    A       london    high      3:00:00  -1:00:00  LATE  2027-03-01 11:00:00Z  running
+    B       london    high      3:00:00   0:30:00  no    2027-03-01 12:30:00Z  running
+    C       london    -         3:00:00   3:00:00  no    2027-03-01 15:00:00Z  running
+    D       london    normal    3:00:00   5:00:00  no    2027-03-01 17:00:00Z  running
+
+    At 2027-03-01 12:00:00Z: 4 tickets, 1 late.
+    """
+  with_tool(() => {
+    expect run_with_priorities("01T12:00", [header, rows]) == printed(expected)
+  })
+}
+
+test "a ticket goes back to its own calendar, even if it has moved meanwhile" with scenarios {
+  rows = """
+    A,2027-03-05T16:00Z,open,london,normal,
+    A,2027-03-06T10:00Z,allow,,urgent,
+    B,2027-03-05T16:00Z,open,london,urgent,
+    B,2027-03-05T17:30Z,move,tokyo,,
+    B,2027-03-05T19:00Z,allow,,normal,
+    C,2027-03-06T09:00Z,open,london,urgent,
+    C,2027-03-06T10:00Z,hold,,,customer
+    C,2027-03-06T11:00Z,move,tokyo,,
+    C,2027-03-06T11:30Z,extend,,1h,
+    """
+  expected = """
+    Ticket  Calendar  Priority     Used     Left  Late  Deadline                             Clock
+    A       always    urgent    3:00:00  1:00:00  no    2027-03-06 13:00:00Z                 running
+    B       tokyo     normal    3:00:00  5:00:00  no    2027-03-08 14:00:00+09:00            out of hours
+    C       always    urgent    1:00:00  4:00:00  no    2027-03-06 16:00:00Z if resumed now  on hold: customer
+
+    At 2027-03-06 12:00:00Z: 3 tickets, 0 late.
+    """
+  with_tool(() => {
+    expect run_with_priorities("06T12:00", [header, rows]) == printed(expected)
+  })
+}
+
+test "a cut on hold or after a resolution can put the deadline in the past" with scenarios {
+  rows = """
+    A,2027-03-01T09:00Z,open,london,normal,
+    A,2027-03-01T11:00Z,hold,,,customer
+    A,2027-03-01T14:00Z,allow,,high,
+    B,2027-03-01T16:00Z,open,london,normal,
+    B,2027-03-02T11:00Z,resolve,,,
+    B,2027-03-02T12:00Z,allow,,high,
+    C,2027-03-01T09:00Z,open,london,normal,
+    C,2027-03-01T10:00Z,allow,,normal,
+    C,2027-03-02T08:00Z,extend,,8h,
+    """
+  expected = """
+    Ticket  Calendar  Priority      Used      Left  Late  Deadline              Clock
+    A       london    high       2:00:00   0:00:00  no    2027-03-01 11:00:00Z  on hold: customer
+    B       london    high       3:00:00  -1:00:00  LATE  2027-03-02 10:00:00Z  resolved
+    C       london    normal    12:00:00   4:00:00  no    2027-03-02 17:00:00Z  running
+
+    At 2027-03-02 13:00:00Z: 3 tickets, 1 late.
+    """
+  with_tool(() => {
+    expect run_with_priorities("02T13:00", [header, rows]) == printed(expected)
+  })
+}
+
+test "an unknown priority is a mistake, and so is any priority in `extend`" with scenarios {
+  unknown = "`High` isn't an allowance, such as 8h or 1h30m, or a priority's name"
+  (row, message) = each(
+    ("A,2027-03-01T10:00Z,extend,,high,", "`high` isn't a length, such as 8h or 1h30m"),
+    ("A,2027-03-02T10:00Z,allow,,High,", unknown),
+    ("B,2027-03-01T10:00Z,open,london,High,", unknown),
+  )
+  with_tool(() => {
+    expect run_with_priorities("01T16:00", [header, "A,2027-03-01T09:00Z,open,london,high,", row])
+      == CommandResult { exit_code: 1, stderr: "ticket-timer: t.csv:3: {message}\n" }
+  })
+}
+
 test "a priority's calendar has to be defined" with scenarios {
   calendars = """
     priority high 2h on london

@@ -40,20 +40,20 @@ spec fn opened_by(tickets: [Ticket], now: Int) -> [Ticket] {
 }
 
 spec fn is_overdue(ticket: Ticket, now: Int) -> Bool {
-  ticket.used_by(now) > ticket.first_promise.length
+  ticket.used_by(now) > ticket.allowance_at(now)
 }
 
 spec fn shows_figures(row: [Text], ticket: Ticket, now: Int) -> Bool {
   [_, calendar_name, priority, used, left, _, _, _] = row else return false
   seconds = ticket.used_by(now)
   calendar_name == ticket.calendar_at(now).name
-    and priority == (ticket.first_promise.priority?.name else "-")
+    and priority == (ticket.priority_at(now)?.name else "-")
     and used == format_length(seconds)
     and left
       == if is_overdue(ticket, now) {
-        "-{format_length(seconds - ticket.first_promise.length)}"
+        "-{format_length(seconds - ticket.allowance_at(now))}"
       } else {
-        format_length(ticket.first_promise.length - seconds)
+        format_length(ticket.allowance_at(now) - seconds)
       }
 }
 

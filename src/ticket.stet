@@ -1,10 +1,17 @@
 // A ticket's history, and where its events leave it.
 import ./calendar { Calendar }
 import ./promise { Priority, Promise }
-import ./times { Instant }
+import ./times { Instant, Seconds, TotalSeconds }
 
 // A hold and its release name the same reason. A resolution ends every hold that the ticket has.
-pub type Change = hold(Text) | release(Text) | move(Frozen<Calendar>) | resolve | reopen
+pub type Change =
+  | hold(Text)
+  | release(Text)
+  | move(Frozen<Calendar>)
+  | resolve
+  | reopen
+  | allow(Promise)
+  | extend(Seconds)
 
 pub data Event { at: Instant, change: Change }
 
@@ -54,6 +61,20 @@ pub spec fn own_calendar_after(first: Frozen<Calendar>, events: [Event]) -> Froz
   if last.change is :move(to) { to } else { own_calendar_after(first, events[..events.size - 1]) }
 }
 
+pub spec fn promise_after(first: Promise, events: [Event]) -> Promise {
+  last = events.last() else return first
+  if last.change is :allow(latest) { return latest }
+  promise_after(first, events[..events.size - 1])
+}
+
+pub spec fn extensions_in(events: [Event]) -> Int {
+  events.sum(event => if event.change is :extend(length) { length } else { 0 })
+}
+
+pub spec fn allowance_after(first: Promise, events: [Event]) -> Int {
+  promise_after(first, events).length + extensions_in(events)
+}
+
 pub spec fn is_stopped_after(events: [Event]) -> Bool {
   is_resolved_after(events) or any reason: Text { is_held_for(events, reason) }
 }
@@ -88,9 +109,17 @@ pub spec fn Ticket.events_by(self, second: Int) -> [Event] {
   @events.filter(event => event.at <= second)
 }
 
+pub spec fn Ticket.allowance_at(self, second: Int) -> Int {
+  allowance_after(@first_promise, @events_by(second))
+}
+
+pub spec fn Ticket.priority_at(self, second: Int) -> Frozen<Priority>? {
+  promise_after(@first_promise, @events_by(second)).priority
+}
+
 // The calendar that the clock follows.
 pub spec fn Ticket.calendar_at(self, second: Int) -> Frozen<Calendar> {
-  @first_promise.priority?.calendar else own_calendar_after(@first_calendar, @events_by(second))
+  @priority_at(second)?.calendar else own_calendar_after(@first_calendar, @events_by(second))
 }
 
 pub spec fn Ticket.counts(self, second: Int) -> Bool {
@@ -101,11 +130,11 @@ pub spec fn Ticket.used_by(self, moment: Int) -> Int {
   range_list(@opened, moment).count(second => @counts(second))
 }
 
-// Whether this is the first moment by which the whole allowance has been used.
-pub spec fn Ticket.runs_out_at(self, moment: Int) -> Bool {
+// Whether this is the first moment by which the whole of an allowance has been used.
+pub spec fn Ticket.runs_out_at(self, allowance: Int, moment: Int) -> Bool {
   @opened <= moment
-    and @used_by(moment) == @first_promise.length
-    and (moment == @opened or @used_by(moment - 1) < @first_promise.length)
+    and @used_by(moment) == allowance
+    and (moment == @opened or @used_by(moment - 1) < allowance)
 }
 
 // Whether the two histories are the same up to `now`. After it, each may have any events, or none.
@@ -115,6 +144,31 @@ pub spec fn Ticket.agrees_until(self, other: Ticket, now: Int) -> Bool {
     and @first_calendar == other.first_calendar
     and @first_promise == other.first_promise
     and @events_by(now) == other.events_by(now)
+}
+
+// Returns the allowance at the opening, and after each event.
+pub fn Ticket.allowances(self) -> List<TotalSeconds> {
+  claim result.size == @events.size + 1
+  claim every count, allowance in result {
+    allowance == allowance_after(@first_promise, @events[..count])
+  }
+
+  var length = @first_promise.length, extensions: TotalSeconds = 0
+  var allowances: List<TotalSeconds> = List.filled(@events.size + 1, length)
+  for index, event in @events {
+    invariant length == promise_after(@first_promise, @events[..index]).length
+    invariant extensions == extensions_in(@events[..index])
+    invariant extensions <= index * Int.max_value()
+    invariant every count in 0..=index {
+      allowances[count] == allowance_after(@first_promise, @events[..count])
+    }
+
+    if event.change is :allow(latest) { length = latest.length }
+    if event.change is :extend(added) { extensions += added }
+    allowances[index + 1] = extensions + length
+  }
+
+  allowances
 }
 
 // Where a ticket stands between two events.
@@ -127,7 +181,7 @@ pub data Standing {
 
 pub spec fn Standing.follows(self, ticket: Ticket, events: [Event]) -> Bool {
   @own_calendar == own_calendar_after(ticket.first_calendar, events)
-    and @priority == ticket.first_promise.priority
+    and @priority == promise_after(ticket.first_promise, events).priority
     and @has_stops_of(events)
 }
 
@@ -151,5 +205,7 @@ pub fn Standing.apply(edit self, change: Change) {
       @holds = Set()
     }
     :reopen => @is_resolved = false
+    :allow(latest) => @priority = latest.priority
+    :extend(_) => {}
   }
 }

@@ -7,7 +7,7 @@ import ./calendar_file { Definitions }
 import ./mistake { Mistake, Place }
 import ./promise { Promise }
 import ./ticket { Change, Event, Standing, Ticket, is_held_for, is_resolved_after, is_unreleased }
-import ./times
+import ./times { Seconds }
 
 type Column = ticket | time | event | calendar | allowance | reason
 
@@ -20,6 +20,8 @@ table Kind | has_calendar: Bool | has_allowance: Bool | has_reason: Bool {
   move     | true               | false               | false
   resolve  | false              | false               | false
   reopen   | false              | false               | false
+  allow    | false              | true                | false
+  extend   | false              | true                | false
 }
 
 type Entry = opening(calendar: Frozen<Calendar>, promise: Promise) | change(Change)
@@ -137,6 +139,8 @@ fn read_row(cells: Cells, defined: Definitions, place: Place) -> Row {
     :move => :change(:move(defined.calendar(cells.get(:calendar), place)))
     :resolve => :change(:resolve)
     :reopen => :change(:reopen)
+    :allow => :change(:allow(read_promise(cells, defined, place)))
+    :extend => :change(:extend(read_length(cells, place)))
   }
 
   Row { place, at, entry }
@@ -144,8 +148,9 @@ fn read_row(cells: Cells, defined: Definitions, place: Place) -> Row {
 
 fn read_kind(cells: Cells, place: Place) -> Kind {
   word = cells.get(:event)
-  kind = Kind.from_name(word.lower_ascii())
-    else fail place.mistake("`{word}` isn't one of open, hold, release, move, resolve and reopen")
+  kind = Kind.from_name(word.lower_ascii()) else fail place.mistake(
+    "`{word}` isn't one of open, hold, release, move, resolve, reopen, allow and extend"
+  )
   details = [
     (Column.calendar, kind.has_calendar),
     (Column.allowance, kind.has_allowance),
@@ -159,6 +164,11 @@ fn read_kind(cells: Cells, place: Place) -> Kind {
   }
 
   kind
+}
+
+fn read_length(cells: Cells, place: Place) -> Seconds {
+  text = cells.get(:allowance)
+  times.parse_length(text) else fail place.mistake("`{text}` {times.not_a_length}")
 }
 
 fn read_promise(cells: Cells, defined: Definitions, place: Place) -> Promise {
@@ -196,7 +206,7 @@ spec fn can_follow(row: Row, earlier: [Row]) -> Bool {
   not earlier.is_empty() and match change {
     :hold(reason) => not is_held_for(events, reason)
     :release(reason) => is_unreleased(events, reason)
-    :move(_) => true
+    :move(_) | :allow(_) | :extend(_) => true
     :resolve => not is_resolved_after(events)
     :reopen => is_resolved_after(events)
   }

@@ -121,6 +121,8 @@ test "each event takes just its own cells" {
     ("move", "tokyo,,"),
     ("resolve", ",,"),
     ("reopen", ",,"),
+    ("allow", ",1h,"),
+    ("extend", ",1h,"),
   )
   cells = "{each("", "tokyo")},{each("", "1h")},{each("", "parts")}"
   found = complaint("{header}\nA,2027-01-05T09:00Z,{event},{cells}")

@@ -1,7 +1,7 @@
 // Replays a ticket's history, to find the time that it has used by some moment, and its deadline.
 import ./calendar
 import ./ticket { Event, Standing, Ticket, is_stopped_after }
-import ./times { Instant, Seconds, first_instant, last_instant }
+import ./times { Instant, Seconds, TotalSeconds, first_instant, last_instant }
 
 pub type Deadline =
   | reached(Instant)
@@ -10,7 +10,7 @@ pub type Deadline =
   | after_year_9999
   | met  // The ticket was resolved with time to spare.
 
-type TimeLeft = Int where it >= first_instant - last_instant
+type TimeLeft = i128 where it >= first_instant - last_instant
 
 pub data Reading {
   standing: Standing,
@@ -26,9 +26,8 @@ pub fn read_timer(ticket: Ticket, now: Instant) -> Reading {
   claim never panics
   claim terminates
   claim result.standing.follows(ticket, ticket.events_by(now))
-  claim result.used == ticket.used_by(now)
-    and result.used + result.left == ticket.first_promise.length
-  claim result.is_late == (ticket.used_by(now) > ticket.first_promise.length)
+  claim result.used == ticket.used_by(now) and result.used + result.left == ticket.allowance_at(now)
+  claim result.is_late == (ticket.used_by(now) > ticket.allowance_at(now))
   claim is_right_deadline(result, ticket, now)
 
   // Nobody is charged for more time than has passed, or called late before the deadline shown.
@@ -37,11 +36,11 @@ pub fn read_timer(ticket: Ticket, now: Instant) -> Reading {
 
   // A deadline that lies ahead comes true, unless something more happens to the ticket.
   claim if result.deadline is :ahead(moment) and ticket.events.all(event => event.at <= now) {
-    now < moment and ticket.runs_out_at(moment)
+    now < moment and ticket.runs_out_at(ticket.allowance_at(now), moment)
   }
 
   timer = replay(ticket, now)
-  left = ticket.first_promise.length - timer.used
+  left = timer.allowance - timer.used
   deadline = timer.deadline(left, now)
   if deadline is :ahead(moment) {
     proof forecast_comes_true(ticket, timer.standing, now, moment)
@@ -54,7 +53,8 @@ spec fn is_right_deadline(reading: Reading, ticket: Ticket, now: Int) -> Bool {
   Reading { standing, left, .. } = reading
   is_waiting = left > 0 and not standing.is_resolved
   match reading.deadline {
-    :reached(moment) => left <= 0 and moment <= now and ticket.runs_out_at(moment)
+    :reached(moment) =>
+      left <= 0 and moment <= now and ticket.runs_out_at(ticket.allowance_at(now), moment)
     :ahead(moment) => is_waiting
       and standing.holds.is_empty()
       and standing.calendar().runs_out_at(now, left, moment)
@@ -66,38 +66,41 @@ spec fn is_right_deadline(reading: Reading, ticket: Ticket, now: Int) -> Bool {
   }
 }
 
-type Timer { standing: Standing, used: Seconds, ran_out: Instant? }
+// The allowance is the one at the named moment, since a cut can put the deadline before its own
+// row.
+type Timer { allowance: TotalSeconds, standing: Standing, used: Seconds, ran_out: Instant? }
 
 spec fn Timer.is_right_at(self, ticket: Ticket, now: Int) -> Bool {
   @used == ticket.used_by(now) and match @ran_out {
-    some(moment) =>
-      @used >= ticket.first_promise.length and moment <= now and ticket.runs_out_at(moment)
-    none => @used < ticket.first_promise.length
+    some(moment) => @used >= @allowance and moment <= now and ticket.runs_out_at(@allowance, moment)
+    none => @used < @allowance
   }
 }
 
 fn replay(ticket: Ticket, now: Instant) -> Timer {
   require ticket.opened <= now
-  claim result.is_right_at(ticket, now)
+  claim result.allowance == ticket.allowance_at(now) and result.is_right_at(ticket, now)
   claim result.standing.follows(ticket, ticket.events_by(now))
 
+  past = ticket.events.partition_point(event => event.at <= now)
+  allowances = ticket.allowances()
   var since = ticket.opened
   var timer = Timer {
+    allowance: allowances[past],
     standing: Standing {
       own_calendar: ticket.first_calendar,
       priority: ticket.first_promise.priority,
     },
     used: 0,
-    ran_out: if ticket.first_promise.length == 0 { since } else { none },
+    ran_out: if allowances[past] == 0 { since } else { none },
   }
 
-  past = ticket.events.partition_point(event => event.at <= now)
   for index, event in ticket.events[..past] {
     invariant since == if index == 0 { ticket.opened } else { ticket.events[index - 1].at }
     invariant timer.standing.follows(ticket, ticket.events[..index])
 
     // The figures are right up to the last event that has been replayed.
-    invariant timer.is_right_at(ticket, since)
+    invariant timer.allowance == allowances[past] and timer.is_right_at(ticket, since)
 
     timer.run(ticket, index, since, event.at)
     timer.standing.apply(event.change)
@@ -115,15 +118,18 @@ fn Timer.run(edit self, ticket: Ticket, count: Size, from: Instant, to: Instant)
   proved require ticket.opened <= from and is_between_events(ticket, count, from, to)
   proved require @standing.follows(ticket, ticket.events[..count])
   proved require @is_right_at(ticket, from)
-  claim @is_right_at(ticket, to) and identical(@standing, old @standing)
+  claim @is_right_at(ticket, to)
+    and identical(@standing, old @standing)
+    and @allowance == old @allowance
 
   // Between two events, the time used grows by the calendar's working time, or not at all.
   proof used_between_events(ticket, count, @standing, from, to)
   if @standing.is_stopped() { return }
-  left = ticket.first_promise.length - @used
+  left = @allowance - @used
   @used += @standing.calendar().open_seconds(from, to)
-  if left > 0 and @used >= ticket.first_promise.length {
-    moment = @standing.calendar().moment_after(from, left) else panic("that much time has passed")
+  if left > 0 and @used >= @allowance {
+    moment =
+      @standing.calendar().moment_after(from, Int(left)) else panic("that much time has passed")
     if to < moment {
       proof calendar.counts_add_up(@standing.calendar(), from, to, moment - 1)
     }
@@ -134,14 +140,16 @@ fn Timer.run(edit self, ticket: Ticket, count: Size, from: Instant, to: Instant)
   }
 }
 
-fn Timer.deadline(self, left: Int, now: Instant) -> Deadline {
+fn Timer.deadline(self, left: TimeLeft, now: Instant) -> Deadline {
   if @ran_out is some(moment) { return :reached(moment) }
   if @standing.is_resolved { return :met }
-  moment = @standing.calendar().moment_after(now, left) else return :after_year_9999
+  if left > last_instant - now { return :after_year_9999 }
+  moment = @standing.calendar().moment_after(now, Int(left)) else return :after_year_9999
   if @standing.holds.is_empty() { :ahead(moment) } else { :if_resumed(moment) }
 }
 
-// A move, or any other event, leaves alone the time that was used up to it.
+// A move, a change of priority or allowance, or any other event, leaves alone the time that was
+// used up to it.
 pub proof fn events_keep_time_used(before: Ticket, after: Ticket, event: Event, moment: Int) {
   require after.opened == before.opened and after.first_calendar == before.first_calendar
   require after.first_promise == before.first_promise
@@ -167,7 +175,7 @@ pub proof fn later_events_keep_reading(a: Ticket, b: Ticket, now: Instant) {
   if first.deadline is :reached(x) and second.deadline is :reached(y) {
     used_by_agrees(a, b, now, y)
     used_by_agrees(a, b, now, y - 1)
-    ticket_runs_out_once(a, x, y)
+    ticket_runs_out_once(a, a.allowance_at(now), x, y)
   }
 
   if first.deadline is :ahead(x) | :if_resumed(x) {
@@ -200,8 +208,8 @@ proof fn filter_twice(events: [Event], second: Int, now: Int) {
     == events.filter(event => event.at <= now).filter(event => event.at <= second)
 }
 
-proof fn ticket_runs_out_once(ticket: Ticket, x: Int, y: Int) {
-  require ticket.runs_out_at(x) and ticket.runs_out_at(y)
+proof fn ticket_runs_out_once(ticket: Ticket, allowance: Int, x: Int, y: Int) {
+  require ticket.runs_out_at(allowance, x) and ticket.runs_out_at(allowance, y)
   claim x == y
 
   // The allowance would already be used up in the second before the later one.
@@ -226,8 +234,10 @@ proof fn forecast_comes_true(ticket: Ticket, standing: Standing, now: Int, momen
   require ticket.opened <= now < moment and not standing.is_stopped()
   require standing.follows(ticket, ticket.events_by(now))
   require standing.calendar()
-    .runs_out_at(now, ticket.first_promise.length - ticket.used_by(now), moment)
-  claim if ticket.events.all(event => event.at <= now) { ticket.runs_out_at(moment) }
+    .runs_out_at(now, ticket.allowance_at(now) - ticket.used_by(now), moment)
+  claim if ticket.events.all(event => event.at <= now) {
+    ticket.runs_out_at(ticket.allowance_at(now), moment)
+  }
 
   if ticket.events.all(event => event.at <= now) {
     events_by_is_prefix(ticket, ticket.events.size, now)

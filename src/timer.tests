@@ -90,3 +90,11 @@ test "the least and the greatest allowance" {
   endless = Ticket { ..ticket_with([]), first_promise: Promise { length: Int.max_value() } }
   expect read_timer(endless, now).deadline == :after_year_9999
 }
+
+test "extensions add up exactly, however large they are" {
+  greatest = Int.max_value()
+  extended = ticket_with([("04 10:00", :extend(greatest)), ("04 10:00", :extend(greatest))])
+  reading = read_timer(extended, january("04 10:00"))
+  expect times.format_length(reading.left) == "5124095576030438:00:14"
+  expect reading.deadline == :after_year_9999
+}

@@ -16,6 +16,9 @@ pub type LocalTime = Int
 
 pub type Seconds = Int where it >= 0
 
+// This is wide enough for a sum of any number of lengths.
+pub type TotalSeconds = i128 where it >= 0
+
 table Unit | letter: Ascii | seconds: Int {
   hour     | 'h'           | 3600
   minute   | 'm'           | 60
@@ -60,6 +63,7 @@ pub fn parse_length(text: Str) -> Seconds? {
 }
 
 // Writes hours, minutes and seconds, as in 7:05:00.
-pub fn format_length(length: Seconds) -> Text {
-  "{length / 3600}:{(length / 60 % 60).zero_pad(2)}:{(length % 60).zero_pad(2)}"
+pub fn format_length(length: TotalSeconds) -> Text {
+  past_hour = Int(length % 3600)
+  "{length / 3600}:{(past_hour / 60).zero_pad(2)}:{(past_hour % 60).zero_pad(2)}"
 }
