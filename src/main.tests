@@ -320,6 +320,57 @@ test "a cut on hold or after a resolution can put the deadline in the past" with
   })
 }
 
+test "a rise doesn't hide a missed deadline" with scenarios {
+  rows = """
+    A,2027-03-01T09:00Z,open,london,high,
+    A,2027-03-01T12:00Z,allow,,low,
+    B,2027-03-01T09:00Z,open,london,high,
+    B,2027-03-01T12:00Z,resolve,,,
+    B,2027-03-01T13:00Z,allow,,normal,
+    C,2027-03-01T09:00Z,open,london,high,
+    C,2027-03-01T12:00Z,extend,,2h,
+    D,2027-03-02T09:00Z,open,london,low,
+    """
+  expected = """
+    Ticket  Calendar  Priority     Used      Left  Late     Deadline              Clock
+    A       london    low       7:00:00  17:00:00  earlier  2027-03-03 17:00:00Z  running
+    B       london    normal    3:00:00   5:00:00  earlier  met                   resolved
+    C       london    high      7:00:00  -3:00:00  LATE     2027-03-01 13:00:00Z  running
+
+    At 2027-03-01 16:00:00Z: 3 tickets, 1 late, 2 late earlier, and 1 more not yet opened.
+    """
+  with_tool(() => {
+    expect run_with_priorities("01T16:00", [header, rows]) == printed(expected)
+  })
+}
+
+test "only a second whose report said LATE leaves a mark" with scenarios {
+  rows = """
+    A,2027-03-01T09:00Z,open,london,2h,
+    A,2027-03-01T11:00Z,extend,,6h,
+    B,2027-03-01T09:00Z,open,london,2h,
+    B,2027-03-01T11:00:02Z,extend,,6h,
+    C,2027-03-01T09:00Z,open,london,8h,
+    C,2027-03-01T12:00Z,allow,,1h,
+    C,2027-03-01T12:00Z,allow,,8h,
+    D,2027-03-01T09:00Z,open,london,8h,
+    D,2027-03-01T12:00Z,allow,,1h,
+    D,2027-03-01T12:00:01Z,allow,,8h,
+    """
+  expected = """
+    Ticket  Calendar     Used     Left  Late     Deadline              Clock
+    A       london    7:00:00  1:00:00  no       2027-03-01 17:00:00Z  running
+    B       london    7:00:00  1:00:00  earlier  2027-03-01 17:00:00Z  running
+    C       london    7:00:00  1:00:00  no       2027-03-01 17:00:00Z  running
+    D       london    7:00:00  1:00:00  earlier  2027-03-01 17:00:00Z  running
+
+    At 2027-03-01 16:00:00Z: 4 tickets, 0 late, 2 late earlier.
+    """
+  with_tool(() => {
+    expect run_in_march("01T16:00", [header, rows]) == printed(expected)
+  })
+}
+
 test "an unknown priority is a mistake, and so is any priority in `extend`" with scenarios {
   unknown = "`High` isn't an allowance, such as 8h or 1h30m, or a priority's name"
   (row, message) = each(

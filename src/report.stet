@@ -14,9 +14,10 @@ const priority_column = 2
 pub fn report(tickets: [Ticket], now: Instant, shows_priorities: Bool) -> Text {
   claim terminates
 
-  (rows, late) = tabulate(tickets, now)
+  (rows, late, late_earlier) = tabulate(tickets, now)
   shown = rows.size - 1
   var summary = "At {times.format_instant(now, 0)}: {shown.with_noun("ticket", "tickets")}, {late.with_commas()} late"
+  if late_earlier > 0 { summary.add(", {late_earlier.with_commas()} late earlier") }
   if shown < tickets.size {
     summary.add(", and {(tickets.size - shown).with_commas()} more not yet opened")
   }
@@ -39,8 +40,8 @@ spec fn opened_by(tickets: [Ticket], now: Int) -> [Ticket] {
   tickets.filter(ticket => ticket.opened <= now)
 }
 
-spec fn is_overdue(ticket: Ticket, now: Int) -> Bool {
-  ticket.used_by(now) > ticket.allowance_at(now)
+spec fn was_only_late_earlier(ticket: Ticket, now: Int) -> Bool {
+  ticket.was_late_before(now) and not ticket.is_late_at(now)
 }
 
 spec fn shows_figures(row: [Text], ticket: Ticket, now: Int) -> Bool {
@@ -50,15 +51,16 @@ spec fn shows_figures(row: [Text], ticket: Ticket, now: Int) -> Bool {
     and priority == (ticket.priority_at(now)?.name else "-")
     and used == format_length(seconds)
     and left
-      == if is_overdue(ticket, now) {
+      == if ticket.is_late_at(now) {
         "-{format_length(seconds - ticket.allowance_at(now))}"
       } else {
         format_length(ticket.allowance_at(now) - seconds)
       }
 }
 
-// Returns the table's rows, headings first, and the number of late tickets.
-fn tabulate(tickets: [Ticket], now: Instant) -> (List<List<Text>>, Size) {
+// Returns the table's rows, headings first, the number of late tickets, and the number of others
+// that were late earlier.
+fn tabulate(tickets: [Ticket], now: Instant) -> (List<List<Text>>, Size, Size) {
   spec listed = opened_by(tickets, now)
   claim result.0.size == 1 + listed.size
   claim every index, ticket in listed {
@@ -69,31 +71,40 @@ fn tabulate(tickets: [Ticket], now: Instant) -> (List<List<Text>>, Size) {
   claim every index, ticket in listed {
     result.0[1 + index] is [id, _, _, _, _, verdict, _, _]
       and id == ticket.id
-      and verdict == if is_overdue(ticket, now) { "LATE" } else { "no" }
+      and verdict
+        == if ticket.is_late_at(now) {
+          "LATE"
+        } else if ticket.was_late_before(now) {
+          "earlier"
+        } else {
+          "no"
+        }
   }
 
   // The figures that are shown are the ticket's own, each in its column.
   claim every index, ticket in listed { shows_figures(result.0[1 + index], ticket, now) }
 
-  claim result.1 == listed.count(ticket => is_overdue(ticket, now))
+  claim result.1 == listed.count(ticket => ticket.is_late_at(now))
+  claim result.2 == listed.count(ticket => was_only_late_earlier(ticket, now))
 
-  var rows: List<List<Text>> = [headings], late = 0
+  var rows: List<List<Text>> = [headings], late = 0, late_earlier = 0
   for done, ticket in tickets {
     spec so_far = opened_by(tickets[..done], now)
 
     invariant rows.size == 1 + so_far.size
-    invariant late == so_far.count(earlier => is_overdue(earlier, now))
+    invariant late == so_far.count(earlier => earlier.is_late_at(now))
+    invariant late_earlier == so_far.count(earlier => was_only_late_earlier(earlier, now))
     invariant every index, earlier in so_far {
       rows[1 + index] == cells(earlier.id, timer.read_timer(earlier, now), now)
     }
 
     if ticket.opened > now { continue }
     reading = timer.read_timer(ticket, now)
-    if reading.is_late { late += 1 }
+    if reading.is_late { late += 1 } else if reading.was_late { late_earlier += 1 }
     rows.push(cells(ticket.id, reading, now))
   }
 
-  (rows, late)
+  (rows, late, late_earlier)
 }
 
 fn cells(id: Str, reading: Reading, now: Instant) -> List<Text> {
@@ -103,7 +114,7 @@ fn cells(id: Str, reading: Reading, now: Instant) -> List<Text> {
     reading.standing.priority?.name else "-",
     format_length(reading.used),
     if reading.left < 0 { "-{format_length(-reading.left)}" } else { format_length(reading.left) },
-    if reading.is_late { "LATE" } else { "no" },
+    if reading.is_late { "LATE" } else if reading.was_late { "earlier" } else { "no" },
     describe_deadline(reading.deadline, reading.standing.calendar()),
     describe_clock(reading.standing, now),
   ]

@@ -130,6 +130,14 @@ pub spec fn Ticket.used_by(self, moment: Int) -> Int {
   range_list(@opened, moment).count(second => @counts(second))
 }
 
+pub spec fn Ticket.is_late_at(self, moment: Int) -> Bool {
+  @used_by(moment) > @allowance_at(moment)
+}
+
+pub spec fn Ticket.was_late_before(self, moment: Int) -> Bool {
+  any second in @opened..moment { @is_late_at(second) }
+}
+
 // Whether this is the first moment by which the whole of an allowance has been used.
 pub spec fn Ticket.runs_out_at(self, allowance: Int, moment: Int) -> Bool {
   @opened <= moment
@@ -194,6 +202,12 @@ pub spec fn Standing.has_stops_of(self, events: [Event]) -> Bool {
 pub fn Standing.calendar(self) -> Frozen<Calendar> { @priority?.calendar else @own_calendar }
 
 pub fn Standing.is_stopped(self) -> Bool { @is_resolved or not @holds.is_empty() }
+
+pub fn Standing.counted_seconds(self, from: Instant, to: Instant) -> Seconds {
+  require from <= to
+
+  if @is_stopped() { 0 } else { @calendar().open_seconds(from, to) }
+}
 
 pub fn Standing.apply(edit self, change: Change) {
   match change {

@@ -1,6 +1,6 @@
 // Replays a ticket's history, to find the time that it has used by some moment, and its deadline.
 import ./calendar
-import ./ticket { Event, Standing, Ticket, is_stopped_after }
+import ./ticket { Event, Standing, Ticket, allowance_after, is_stopped_after }
 import ./times { Instant, Seconds, TotalSeconds, first_instant, last_instant }
 
 pub type Deadline =
@@ -17,6 +17,7 @@ pub data Reading {
   used: Seconds,
   left: TimeLeft,  // This is negative once the ticket is late.
   is_late: Bool,
+  was_late: Bool,  // at any earlier second
   deadline: Deadline,
 }
 
@@ -28,6 +29,7 @@ pub fn read_timer(ticket: Ticket, now: Instant) -> Reading {
   claim result.standing.follows(ticket, ticket.events_by(now))
   claim result.used == ticket.used_by(now) and result.used + result.left == ticket.allowance_at(now)
   claim result.is_late == (ticket.used_by(now) > ticket.allowance_at(now))
+  claim result.was_late == ticket.was_late_before(now)
   claim is_right_deadline(result, ticket, now)
 
   // Nobody is charged for more time than has passed, or called late before the deadline shown.
@@ -46,7 +48,14 @@ pub fn read_timer(ticket: Ticket, now: Instant) -> Reading {
     proof forecast_comes_true(ticket, timer.standing, now, moment)
   }
 
-  Reading { standing: timer.standing, used: timer.used, left, is_late: left < 0, deadline }
+  Reading {
+    standing: timer.standing,
+    used: timer.used,
+    left,
+    is_late: left < 0,
+    was_late: timer.was_late,
+    deadline,
+  }
 }
 
 spec fn is_right_deadline(reading: Reading, ticket: Ticket, now: Int) -> Bool {
@@ -68,10 +77,16 @@ spec fn is_right_deadline(reading: Reading, ticket: Ticket, now: Int) -> Bool {
 
 // The allowance is the one at the named moment, since a cut can put the deadline before its own
 // row.
-type Timer { allowance: TotalSeconds, standing: Standing, used: Seconds, ran_out: Instant? }
+type Timer {
+  allowance: TotalSeconds,
+  standing: Standing,
+  used: Seconds,
+  ran_out: Instant?,
+  was_late: Bool = false,
+}
 
 spec fn Timer.is_right_at(self, ticket: Ticket, now: Int) -> Bool {
-  @used == ticket.used_by(now) and match @ran_out {
+  @used == ticket.used_by(now) and @was_late == ticket.was_late_before(now) and match @ran_out {
     some(moment) => @used >= @allowance and moment <= now and ticket.runs_out_at(@allowance, moment)
     none => @used < @allowance
   }
@@ -102,21 +117,30 @@ fn replay(ticket: Ticket, now: Instant) -> Timer {
     // The figures are right up to the last event that has been replayed.
     invariant timer.allowance == allowances[past] and timer.is_right_at(ticket, since)
 
-    timer.run(ticket, index, since, event.at)
+    timer.run(ticket, index, allowances[index], since, event.at)
     timer.standing.apply(event.change)
     since = event.at
   }
 
   proof events_by_is_prefix(ticket, past, now)
-  timer.run(ticket, past, since, now)
+  timer.run(ticket, past, allowances[past], since, now)
   timer
 }
 
 // Lets a span pass in which nothing happens to the ticket, after its first `count` events.
-fn Timer.run(edit self, ticket: Ticket, count: Size, from: Instant, to: Instant) {
+// `in_force` is the allowance during that span.
+fn Timer.run(
+  edit self,
+  ticket: Ticket,
+  count: Size,
+  in_force: TotalSeconds,
+  from: Instant,
+  to: Instant,
+) {
   require from <= to
   proved require ticket.opened <= from and is_between_events(ticket, count, from, to)
   proved require @standing.follows(ticket, ticket.events[..count])
+  proved require in_force == allowance_after(ticket.first_promise, ticket.events[..count])
   proved require @is_right_at(ticket, from)
   claim @is_right_at(ticket, to)
     and identical(@standing, old @standing)
@@ -124,9 +148,8 @@ fn Timer.run(edit self, ticket: Ticket, count: Size, from: Instant, to: Instant)
 
   // Between two events, the time used grows by the calendar's working time, or not at all.
   proof used_between_events(ticket, count, @standing, from, to)
-  if @standing.is_stopped() { return }
   left = @allowance - @used
-  @used += @standing.calendar().open_seconds(from, to)
+  @used += @standing.counted_seconds(from, to)
   if left > 0 and @used >= @allowance {
     moment =
       @standing.calendar().moment_after(from, Int(left)) else panic("that much time has passed")
@@ -137,6 +160,12 @@ fn Timer.run(edit self, ticket: Ticket, count: Size, from: Instant, to: Instant)
     proof used_between_events(ticket, count, @standing, from, moment)
     proof used_between_events(ticket, count, @standing, from, moment - 1)
     @ran_out = moment
+  }
+
+  // The time used only grows, so if the ticket is late in any second of the span, it is in the
+  // last. That one starts at `to - 1`, and a report for it doesn't count the second itself.
+  if from < to and not @was_late and @used > in_force {
+    @was_late = @used - @standing.counted_seconds(to - 1, to) > in_force
   }
 }
 

@@ -98,3 +98,17 @@ test "extensions add up exactly, however large they are" {
   expect times.format_length(reading.left) == "5124095576030438:00:14"
   expect reading.deadline == :after_year_9999
 }
+
+test "an extension leaves a mark only if it comes after the first second that's late" {
+  (at, was_late) =
+    each(("04 17:00", false), ("05 09:00", false), ("05 09:00:01", false), ("05 09:00:02", true))
+  expect read_timer(ticket_with([(at, :extend(hour))]), january("05 09:30")).was_late == was_late
+}
+
+test "one second too many leaves a mark, though the clock has stopped since" {
+  cut: Change = :allow(Promise { length: 8 * hour - 1 })
+  stop: Change = each(:hold("customer"), :resolve, :extend(0))
+  raised = ticket_with([("04 10:00", cut), ("04 17:00", stop), ("04 17:00:01", :extend(hour))])
+  reading = read_timer(raised, january("04 18:00"))
+  expect reading.was_late and not reading.is_late
+}
