@@ -15,11 +15,48 @@ pub data Delay { ticks: TickOfDay, odd: OddSeconds }
 pub type Action = customer | supplier | region | resolution
 pub data Step { wait: Delay, action: Action, holds_again: Bool }
 
-// What's generated for a ticket.
-pub data Sketch { opened: Delay, allowance: Delay, steps: List<Step> }
+// The priorities that a ticket may have.
+pub table Level | hours: Int | calendar: Str? {
+  low           | 12         | none
+  high          | 1          | none
+  local         | 3          | "home"
+  remote        | 2          | "away"
+}
 
+pub fn priority_lines() -> Text {
+  Level.all
+    .map(level => {
+      on = if level.calendar is some(name) { " on {name}" } else { "" }
+      "priority {level.name} {level.hours}h{on}\n"
+    })
+    .join("")
+}
+
+// An `allow` or an `extend`. An `allow` gives the level if there is one, and otherwise the length.
+pub data AmendingStep { wait: Delay, is_extension: Bool, length: Delay, level: Level? }
+
+// What's generated for a ticket.
+pub data Sketch {
+  opened: Delay,
+  allowance: Delay,
+  level: Level?,
+  steps: List<Step>,
+  amending_steps: List<AmendingStep>,
+}
+
+// What an allowance cell holds.
+pub data Grant { length: Int, level: Level? = none }
+
+pub data Amendment { at: Int, is_extension: Bool, grant: Grant }
 pub data Toggle { at: Int, action: Action, turns_on: Bool }
-pub data History { id: Text, opened: Int, allowance: Int, toggles: List<Toggle> }
+
+pub data History {
+  id: Text,
+  opened: Int,
+  grant: Grant,
+  toggles: List<Toggle>,
+  amendments: List<Amendment>,
+}
 
 pub fn is_on_after(toggles: [Toggle], action: Action) -> Bool {
   last = toggles.find_last_where(toggle => toggle.action == action) else return false
@@ -32,7 +69,17 @@ pub fn Delay.seconds(self, has_odd_seconds: Bool) -> Int {
   @ticks * tick_length + if has_odd_seconds { @odd } else { 0 }
 }
 
-pub fn Sketch.history(self, id: Str, has_odd_seconds: Bool) -> History {
+fn grant_of(length: Int, level: Level?, uses_level: Bool) -> Grant {
+  if uses_level and level is some(named) { return Grant { length: named.hours * 3600, level } }
+  Grant { length }
+}
+
+fn Grant.cell(self) -> Text {
+  if @level is some(named) { return named.name }
+  "{@length / 3600}h{@length / 60 % 60}m{@length % 60}s"
+}
+
+pub fn Sketch.history(self, id: Str, has_odd_seconds: Bool, has_priorities: Bool) -> History {
   opened = @opened.seconds(has_odd_seconds)
   var at = opened, toggles = List<Toggle>()
   for step in @steps {
@@ -42,7 +89,18 @@ pub fn Sketch.history(self, id: Str, has_odd_seconds: Bool) -> History {
     toggles.push(Toggle { at, action: step.action, turns_on })
   }
 
-  History { id, opened, allowance: @allowance.seconds(has_odd_seconds), toggles }
+  var amendments = List<Amendment>()
+  for step in @amending_steps {
+    length = step.length.seconds(has_odd_seconds)
+    amendments.push(Amendment {
+      at: (amendments.last()?.at else opened) + step.wait.seconds(has_odd_seconds),
+      is_extension: step.is_extension,
+      grant: grant_of(length, step.level, has_priorities and not step.is_extension),
+    })
+  }
+
+  grant = grant_of(@allowance.seconds(has_odd_seconds), @level, has_priorities)
+  History { id, opened, grant, toggles, amendments }
 }
 
 pub fn moment_of(second: Int) -> Moment { Moment.from_seconds(1_799_020_800 + second) }
@@ -74,9 +132,8 @@ pub data Record {
 }
 
 fn History.records(self, has_fractions: Bool) -> List<Record> {
-  allowance = "{@allowance / 3600}h{@allowance / 60 % 60}m{@allowance % 60}s"
   var records: List<Record> = [
-    Record { id: @id, at: @opened, event: "open", calendar: "home", allowance },
+    Record { id: @id, at: @opened, event: "open", calendar: "home", allowance: @grant.cell() },
   ]
   for index, toggle in @toggles {
     turns_on = toggle.turns_on
@@ -90,6 +147,16 @@ fn History.records(self, has_fractions: Bool) -> List<Record> {
       }
       :region => Record { ..blank, event: "move", calendar: if turns_on { "away" } else { "home" } }
       :resolution => Record { ..blank, event: if turns_on { "resolve" } else { "reopen" } }
+    })
+  }
+
+  for index, amendment in @amendments {
+    records.push(Record {
+      id: @id,
+      at: amendment.at,
+      fraction: if has_fractions { ".{index.zero_pad(6)}" } else { "" },
+      event: if amendment.is_extension { "extend" } else { "allow" },
+      allowance: amendment.grant.cell(),
     })
   }
 

@@ -23,6 +23,8 @@ const good_tickets = """
   _,2027-03-26T09:00Z,release,,,_
   _,2027-03-27T09:00Z,resolve,,,
   _,2027-03-28T09:00Z,reopen,,,
+  _,2027-03-29T09:00Z,allow,,_,
+  _,2027-03-30T09:00Z,extend,,2h,
   """
 
 fn place_of_mistake(calendar_bytes: [u8], ticket_files: [(Text, List<u8>)]) -> Place? {
@@ -62,6 +64,8 @@ type Slip =
   | no_ticket
   | unknown_event
   | unknown_calendar
+  | unknown_priority
+  | extended_by_priority
   | unused_cell
   | extra_cell
   | latin_1
@@ -78,6 +82,8 @@ fn Slip.record(self, opening: Record) -> Record {
     :no_ticket => Record { ..later, id: "" }
     :unknown_event => Record { ..later, event: "transfer" }
     :unknown_calendar => Record { ..later, calendar: "Home" }
+    :unknown_priority => Record { ..later, event: "allow", calendar: "", allowance: "High" }
+    :extended_by_priority => Record { ..later, event: "extend", calendar: "", allowance: "high" }
     :unused_cell => Record { ..later, allowance: "1h" }
     :extra_cell => Record { ..later, calendar: "home," }
     :latin_1 => Record { ..later, event: "hold", calendar: "", reason: "caf~" }
@@ -97,7 +103,7 @@ test "one wrong row among many is named by its file and line" (
   seed: u64,
 ) {
   var rng = random.new(seed)
-  histories = List.filled_by(sketches.size, n => sketches[n].history("T{n}", true))
+  histories = List.filled_by(sketches.size, n => sketches[n].history("T{n}", true, true))
   var records = exports.mixed_records(histories, edit rng)
   opening = records.first_where(record => record.event == "open") else panic("there's a ticket")
   wrong = slip.record(opening)
@@ -108,7 +114,8 @@ test "one wrong row among many is named by its file and line" (
   places = files.flat_map(file => file.lines.map(line => Place { file: file.name, line }))
   contents = files.map(file => (file.name, file.text.bytes.replace("~", [0xe9])))
   hours = "hours mon 09:00-17:00\noffset +00:00"
-  found = place_of_mistake("calendar home\n{hours}\ncalendar away\n{hours}", contents)
+  calendars = "calendar home\n{hours}\ncalendar away\n{hours}\n{exports.priority_lines()}"
+  found = place_of_mistake(calendars, contents)
 
   // A byte that isn't UTF-8 is named by the line that it's on, even in a row of several lines.
   expected = if slip == :latin_1 {

@@ -3,7 +3,7 @@
 // none of the program's code.
 import random
 import ./exports {
-  Action, History, Sketch, TickOfDay, clock_text, moment_of, offset_text, tick_length,
+  Action, Grant, History, Sketch, TickOfDay, clock_text, moment_of, offset_text, tick_length,
 }
 import ./samples
 import ./ticket_file { Histories }
@@ -73,19 +73,44 @@ fn is_on(history: History, action: Action, second: Int) -> Bool {
   exports.is_on_after(history.toggles.filter(toggle => toggle.at <= second), action)
 }
 
+fn grant_at(history: History, second: Int) -> Grant {
+  latest = history.amendments.last_where(change => change.at <= second and not change.is_extension)
+  latest?.grant else history.grant
+}
+
+fn allowance_at(history: History, second: Int) -> Int {
+  extensions = history.amendments.filter(change => change.at <= second and change.is_extension)
+  grant_at(history, second).length + extensions.sum(change => change.grant.length)
+}
+
+fn is_away(history: History, second: Int) -> Bool {
+  name = grant_at(history, second).level?.calendar else return is_on(history, :region, second)
+  name == "away"
+}
+
 fn next_tick(second: Int) -> Int { (second / tick_length + 1) * tick_length }
 
-// Returns the row, and whether the ticket is late.
-fn expected_row(home: Region, away: Region, history: History, now: Int) -> (Text, Bool) {
-  allowance = history.allowance
-  var used = 0, runs_out = history.opened, second = history.opened
+// Returns the row, and its Late cell.
+fn expected_row(
+  home: Region,
+  away: Region,
+  history: History,
+  now: Int,
+  has_priorities: Bool,
+) -> (Text, Text) {
+  allowance = allowance_at(history, now)
+  var used = 0, runs_out = history.opened, second = history.opened, was_late = false
   while second < now {
     next_event = history.toggles.first_where(toggle => toggle.at > second)?.at else now
-    end = min(next_tick(second), min(next_event, now))
-    region = if is_on(history, :region, second) { away } else { home }
+    next_change = history.amendments.first_where(change => change.at > second)?.at else now
+    end = min(min(next_tick(second), now), min(next_event, next_change))
+    region = if is_away(history, second) { away } else { home }
     is_stopped =
       [Action.customer, :supplier, :resolution].any(action => is_on(history, action, second))
-    if region.is_working(second) and not is_stopped {
+    is_counted = region.is_working(second) and not is_stopped
+    used_by_last_second = used + if is_counted { end - 1 - second } else { 0 }
+    if used_by_last_second > allowance_at(history, second) { was_late = true }
+    if is_counted {
       if used < allowance { runs_out = second + allowance - used }
       used += end - second
     }
@@ -93,7 +118,7 @@ fn expected_row(home: Region, away: Region, history: History, now: Int) -> (Text
     second = end
   }
 
-  (name, region) = if is_on(history, :region, now) { ("away", away) } else { ("home", home) }
+  (name, region) = if is_away(history, now) { ("away", away) } else { ("home", home) }
   var left = allowance - used
   while left > 0 {
     if region.is_working(second) {
@@ -118,20 +143,30 @@ fn expected_row(home: Region, away: Region, history: History, now: Int) -> (Text
   if is_resolved { clock = "resolved" }
 
   figures = "{length_text(used)} {length_text(allowance - used)}"
-  late = if used > allowance { "LATE" } else { "no" }
-  ("{history.id} {name} {figures} {late} {deadline} {clock}", used > allowance)
+  late = if used > allowance { "LATE" } else if was_late { "earlier" } else { "no" }
+  priority = if has_priorities { " {grant_at(history, now).level?.name else "-"}" } else { "" }
+  ("{history.id} {name}{priority} {figures} {late} {deadline} {clock}", late)
 }
 
 // The lines have one space between words.
-fn expected_report(home: Region, away: Region, histories: [History], now: Int) -> List<Text> {
+fn expected_report(
+  home: Region,
+  away: Region,
+  histories: [History],
+  now: Int,
+  has_priorities: Bool,
+) -> List<Text> {
   rows = histories
     .filter(history => history.opened <= now)
-    .map(history => expected_row(home, away, history, now))
+    .map(history => expected_row(home, away, history, now, has_priorities))
   listed = if rows.size == 1 { "1 ticket" } else { "{rows.size} tickets" }
   unopened = histories.size - rows.size
   others = if unopened == 0 { "" } else { ", and {unopened} more not yet opened" }
-  summary = "At {exports.time_text(now, 0)}: {listed}, {rows.count(row => row.1)} late{others}."
-  var lines: List<Text> = ["Ticket Calendar Used Left Late Deadline Clock"]
+  (late, earlier) = (rows.count(row => row.1 == "LATE"), rows.count(row => row.1 == "earlier"))
+  marked = if earlier == 0 { "" } else { ", {earlier} late earlier" }
+  summary = "At {exports.time_text(now, 0)}: {listed}, {late} late{marked}{others}."
+  priority = if has_priorities { " Priority" } else { "" }
+  var lines: List<Text> = ["Ticket Calendar{priority} Used Left Late Deadline Clock"]
   lines + rows.map(row => row.0) + ["", summary]
 }
 
@@ -143,14 +178,17 @@ test "the report matches a model, for tickets that are mixed up in several files
   sketches: Sketches,
   elapsed: Tick,
   odd: OddSeconds,
+  has_priorities: Bool,
   seed: u64,
 ) {
   has_odd_seconds = each(false, true)
   var rng = random.new(seed)
-  histories = List.filled_by(sketches.size, n => sketches[n].history("T{n}", has_odd_seconds))
+  histories =
+    List.filled_by(sketches.size, n => sketches[n].history("T{n}", has_odd_seconds, has_priorities))
   records = exports.mixed_records(histories, edit rng)
 
-  defined = samples.definitions_in(home.file_text("home") + away.file_text("away"))
+  priorities = if has_priorities { exports.priority_lines() } else { "" }
+  defined = samples.definitions_in(priorities + home.file_text("home") + away.file_text("away"))
   var read = Histories.new()
   for file in exports.export_files(records, edit rng) {
     read.add_file(defined, file.name, file.text)
@@ -164,8 +202,8 @@ test "the report matches a model, for tickets that are mixed up in several files
   event = records[rng.below(records.size)].at
   later = histories[0].opened + elapsed * tick_length + if has_odd_seconds { odd } else { 0 }
   for now in [later, event, max(event - 1, 0)] {
-    lines = report(tickets, moment_of(now).seconds(), shows_priorities: false).lines()
+    lines = report(tickets, moment_of(now).seconds(), has_priorities).lines()
     expect lines.map(line => line.words().list().join(" "))
-      == expected_report(home, away, listed, now)
+      == expected_report(home, away, listed, now, has_priorities)
   }
 }
