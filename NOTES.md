@@ -16,8 +16,8 @@ None.
 4. A ticket is called late only when its counted time exceeds its allowance. That's the allowance in
    force at the named moment: the ticket's present length plus all of its extensions so far.
 5. The deadline is the first moment at which the whole of that allowance has been used.
-6. What happens after the second that I name, including a change of priority or allowance, alters
-   nothing in that second's report.
+6. What happens after the second that I name doesn't change a ticket's figures for that second. A
+   change of priority or allowance after it alters nothing in that second's report.
 7. A mistake in a file is pointed out by its line, and never turned into a wrong report.
 8. A hold that was placed before a resolution never stops the clock after it.
 9. If no hold is in force at any of a ticket's resolutions, each of its holds stops the clock from
@@ -75,5 +75,6 @@ None.
 - In a calendar file, `#` always starts a comment, so a name can't contain one. Several spaces in a
   name become one, which is how a ticket's row has to write it.
 - A column that the program uses can appear only once. Other columns may share a name.
-- Tickets are listed in the order of their first rows.
+- Tickets are listed in the order of their first rows, not counting an `allow` or `extend` that's
+  dated after the named second.
 - Times are in the years 0 to 9999. A later deadline is shown as "after the year 9999".

@@ -31,18 +31,18 @@ fn read_definitions(files: Files) -> Definitions {
   calendar_files.definitions()
 }
 
-fn read_tickets(files: Files, defined: Definitions) -> List<Ticket> {
+fn read_tickets(files: Files, defined: Definitions, now: Instant) -> List<Ticket> {
   var histories = Histories.new()
   for file in files {
     histories.add_file(defined, file.text(), io.read(file.path()))
   }
 
-  histories.tickets()
+  histories.listed_at(now)
 }
 
 fn report_on_files(options: Options, now: Instant) -> Text {
   defined = read_definitions(options.calendars)
-  tickets = read_tickets(options.tickets, defined)
+  tickets = read_tickets(options.tickets, defined, now)
   report.report(tickets, now, shows_priorities: not defined.priorities.is_empty())
 }
 

@@ -371,6 +371,24 @@ test "only a second whose report said LATE leaves a mark" with scenarios {
   })
 }
 
+test "a later change alters nothing, not even the order, wherever its row is" with scenarios {
+  rows: List<Str> = [
+    header,
+    "A,2027-03-01T09:00Z,open,london,high,",
+    "B,2027-03-01T09:00Z,open,london,high,",
+  ]
+  var changed = copy rows
+  change = each("B,2027-03-01T12:00:01Z,allow,,urgent,", "B,2027-03-01T12:00:01Z,extend,,8h,")
+  changed.insert(each(1..=3), change)
+  with_tool(() => {
+    expect run_with_priorities("01T12:00", changed) == run_with_priorities("01T12:00", rows)
+
+    // Once the change has happened, its row counts like any other.
+    top_row = run_with_priorities("01T12:00:01", changed).stdout.lines()[1]
+    expect top_row[0] == changed[1][0]
+  })
+}
+
 test "an unknown priority is a mistake, and so is any priority in `extend`" with scenarios {
   unknown = "`High` isn't an allowance, such as 8h or 1h30m, or a priority's name"
   (row, message) = each(

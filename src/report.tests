@@ -194,14 +194,14 @@ test "the report matches a model, for tickets that are mixed up in several files
     read.add_file(defined, file.name, file.text)
   }
 
-  tickets = read.tickets()
-  listed =
-    histories.sorted_by(history => records.find_where(record => record.id == history.id) else 0)
-
   // Besides any moment at all, this tries the second of one event, and the second before it.
   event = records[rng.below(records.size)].at
   later = histories[0].opened + elapsed * tick_length + if has_odd_seconds { odd } else { 0 }
   for now in [later, event, max(event - 1, 0)] {
+    counted = records.filter(record => record.at <= now or record.event is not "allow" | "extend")
+    listed =
+      histories.sorted_by(history => counted.find_where(record => record.id == history.id) else 0)
+    tickets = read.listed_at(moment_of(now).seconds())
     lines = report(tickets, moment_of(now).seconds(), has_priorities).lines()
     expect lines.map(line => line.words().list().join(" "))
       == expected_report(home, away, listed, now, has_priorities)

@@ -7,7 +7,7 @@ import ./calendar_file { Definitions }
 import ./mistake { Mistake, Place }
 import ./promise { Promise }
 import ./ticket { Change, Event, Standing, Ticket, is_held_for, is_resolved_after, is_unreleased }
-import ./times { Seconds }
+import ./times { Instant, Seconds }
 
 type Column = ticket | time | event | calendar | allowance | reason
 
@@ -25,19 +25,20 @@ table Kind | has_calendar: Bool | has_allowance: Bool | has_reason: Bool {
 }
 
 type Entry = opening(calendar: Frozen<Calendar>, promise: Promise) | change(Change)
-type Row { place: Place, at: time.Timestamp, entry: Entry }
+type Row { file_number: Size, place: Place, at: time.Timestamp, entry: Entry }
 
 // The rows that have been read, by ticket. One ticket's rows may be spread over several files.
-pub type Histories { rows: Map<Text, List<Row>> }
+pub type Histories { files: List<Text>, rows: Map<Text, List<Row>> }
   claim every _, rows in @rows { not rows.is_empty() }
 
-pub fn Histories.new() -> Histories { Histories { rows: Map() } }
+pub fn Histories.new() -> Histories { Histories { files: [], rows: Map() } }
 
 pub fn Histories.add_file(edit self, defined: Definitions, file: Str, contents: [u8]) {
   claim terminates
   claim if succeeds { is_utf8(contents) }
 
   text = mistake.read_utf8(file, contents)
+  @files.push(file)
 
   // `named_reader` would refuse any repeated name, even of a column that isn't used.
   var reader = csv.reader(text, ','), names = List<Text>()
@@ -55,7 +56,7 @@ pub fn Histories.add_file(edit self, defined: Definitions, file: Str, contents: 
       cells = Cells { names, row: reader.row }
       id = cells.get(:ticket)
       if id.is_empty() { fail place.mistake("the row names no ticket") }
-      row = read_row(cells, defined, place)
+      row = read_row(cells, defined, @files.size, place)
       @rows.get_or_insert(id, []).push(row)
     }
   } catch csv.ParseError(e) {
@@ -127,7 +128,7 @@ fn Cells.get(self, column: Column) -> Str {
   unicode.trim(@row[@names.find(column.name) else never])
 }
 
-fn read_row(cells: Cells, defined: Definitions, place: Place) -> Row {
+fn read_row(cells: Cells, defined: Definitions, file_number: Size, place: Place) -> Row {
   at = times.parse_timestamp(cells.get(:time))
     else fail place.mistake("`{cells.get(:time)}` {times.not_a_time}")
   kind = read_kind(cells, place)
@@ -143,7 +144,7 @@ fn read_row(cells: Cells, defined: Definitions, place: Place) -> Row {
     :extend => :change(:extend(read_length(cells, place)))
   }
 
-  Row { place, at, entry }
+  Row { file_number, place, at, entry }
 }
 
 fn read_kind(cells: Cells, place: Place) -> Kind {
@@ -190,6 +191,32 @@ pub fn Histories.tickets(self) -> List<Ticket> {
   }
 
   @rows.map((id, rows) => assemble(id, rows))
+}
+
+// Returns the tickets in the order in which the report for `now` lists them. That's the order of
+// their first rows, but a later change of allowance isn't counted, since it has to alter nothing.
+pub fn Histories.listed_at(self, now: Instant) -> List<Ticket> {
+  claim terminates
+  claim succeeds == every _, rows in @rows { makes_sense(in_time_order(rows)) }
+  claim if succeeds { is_permutation(result, @tickets()) }
+
+  var tickets = @tickets()
+  tickets.sort_by(ticket => position(@rows[ticket.id], now))
+  tickets
+}
+
+// Says where a ticket's first row is, among those that count toward the order.
+fn position(rows: [Row], now: Instant) -> (Size, Int) {
+  proved require not rows.is_empty() and makes_sense(in_time_order(rows))
+
+  // The opening always counts.
+  prove in_time_order(rows)[0].entry is :opening(_, _) and rows.has(in_time_order(rows)[0])
+  first = rows.first_where(row => not row.changes_allowance_after(now)) else never
+  (first.file_number, first.place.line)
+}
+
+fn Row.changes_allowance_after(self, now: Instant) -> Bool {
+  @entry is :change(:allow(_) | :extend(_)) and times.instant_of(@at) > now
 }
 
 // A history is one ticket's rows, in time order. Each row but the opening is an event.
