@@ -50,6 +50,21 @@ awk -v header=$header 'BEGIN {
 "$PROGRAM" -c calendars ended --at 2027-01-04T12:00Z > out
 grep -q '2:00:00  6:00:00  no    2027-01-05 10:00:00Z  running' out
 
+# 100,000 changes of allowance, one each second from midnight on a Saturday. The ticket is urgent,
+# and so running, for two seconds in every four. It is extended by just one, so toward the end
+# it is late whenever it is urgent.
+printf 'priority normal 8h\npriority urgent 4h on always\n' > priorities
+awk -v header=$header 'BEGIN {
+  print header "\nchanged,2027-01-02T00:00Z,open,c0,normal,"
+  split("allow,,urgent extend,,1s allow,,normal extend,,0s", changes, " ")
+  for (second = 0; second < 100000; second++) {
+    printf "changed,2027-01-%02dT%02d:%02d:%02dZ,%s,\n", 2 + int(second / 86400),
+      int(second / 3600) % 24, int(second / 60) % 60, second % 60, changes[1 + second % 4]
+  }
+}' > changed
+"$PROGRAM" -c calendars -c priorities changed --at 2027-01-04T09:00Z > out
+grep -q 'normal    13:53:20  1:03:20  earlier  2027-01-04 10:03:20Z  running' out
+
 printf '%s\nold,0000-01-01T00:00Z,open,always,87658199h59m59s,\n' $header > old
 "$PROGRAM" -c calendars old --at 9999-12-31T23:59:59Z > out
 grep -q '87658199:59:59  0:00:00  no    9999-12-31 23:59:59Z' out
