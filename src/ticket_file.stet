@@ -201,7 +201,10 @@ pub fn Histories.listed_at(self, now: Instant) -> List<Ticket> {
   claim if succeeds { is_permutation(result, @tickets()) }
 
   var tickets = @tickets()
-  tickets.sort_by(ticket => position(@rows[ticket.id], now))
+  if @rows.any((_, rows) => rows[0].changes_allowance_after(now)) {
+    tickets.sort_by(ticket => position(@rows[ticket.id], now))
+  }
+
   tickets
 }
 
