@@ -205,6 +205,7 @@ pub fn Standing.is_stopped(self) -> Bool { @is_resolved or not @holds.is_empty()
 
 pub fn Standing.counted_seconds(self, from: Instant, to: Instant) -> Seconds {
   require from <= to
+  claim result == if @is_stopped() { 0 } else { @calendar().open_count(from, to) }
 
   if @is_stopped() { 0 } else { @calendar().open_seconds(from, to) }
 }

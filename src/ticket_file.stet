@@ -200,12 +200,21 @@ pub fn Histories.listed_at(self, now: Instant) -> List<Ticket> {
   claim succeeds == every _, rows in @rows { makes_sense(in_time_order(rows)) }
   claim if succeeds { is_permutation(result, @tickets()) }
 
-  var tickets = @tickets()
-  if @rows.any((_, rows) => rows[0].changes_allowance_after(now)) {
-    tickets.sort_by(ticket => position(@rows[ticket.id], now))
-  }
+  tickets = @tickets()
+  if not @rows.any((_, rows) => rows[0].changes_allowance_after(now)) { return tickets }
+  in_order_of(@rows.map((_, rows) => position(rows, now)), tickets)
+}
 
-  tickets
+fn in_order_of(positions: [(Size, Int)], tickets: [Ticket]) -> List<Ticket> {
+  require positions.size == tickets.size
+  claim is_permutation(result, tickets)
+
+  var pairs = List.filled_by(tickets.size, index => (positions[index], tickets[index]))
+  spec unsorted = pairs
+  prove identical(unsorted.map(pair => pair.1), tickets)
+  pairs.sort_by(pair => pair.0)
+  proof permutation_map(pairs, unsorted, pair => pair.1)
+  pairs.map(pair => pair.1)
 }
 
 // Says where a ticket's first row is, among those that count toward the order.

@@ -162,8 +162,13 @@ fn Timer.run(
     @ran_out = moment
   }
 
-  // The time used only grows, so if the ticket is late in any second of the span, it is in the
+  // The time used only grows, so a ticket that's late in any second of the span is late in the
   // last. That one starts at `to - 1`, and a report for it doesn't count the second itself.
+  proof late_between_events(ticket, count, from, to)
+  if from < to {
+    proof used_between_events(ticket, count, @standing, to - 1, to)
+  }
+
   if from < to and not @was_late and @used > in_force {
     @was_late = @used - @standing.counted_seconds(to - 1, to) > in_force
   }
@@ -200,6 +205,10 @@ pub proof fn later_events_keep_reading(a: Ticket, b: Ticket, now: Instant) {
   // Both readings meet `read_timer`'s claims, and only one reading can.
   (first, second) = (read_timer(a, now), read_timer(b, now))
   used_by_agrees(a, b, now, now)
+  prove every past in a.opened..now { a.is_late_at(past) == b.is_late_at(past) } by {
+    lateness_agrees(a, b, now, past)
+  }
+
   prove first.standing == second.standing
   if first.deadline is :reached(x) and second.deadline is :reached(y) {
     used_by_agrees(a, b, now, y)
@@ -229,6 +238,15 @@ proof fn used_by_agrees(a: Ticket, b: Ticket, now: Int, moment: Int) {
     filter_twice(a.events, moment - 1, now)
     filter_twice(b.events, moment - 1, now)
   }
+}
+
+proof fn lateness_agrees(a: Ticket, b: Ticket, now: Int, moment: Int) {
+  require a.agrees_until(b, now) and moment <= now
+  claim a.is_late_at(moment) == b.is_late_at(moment)
+
+  used_by_agrees(a, b, now, moment)
+  filter_twice(a.events, moment, now)
+  filter_twice(b.events, moment, now)
 }
 
 proof fn filter_twice(events: [Event], second: Int, now: Int) {
@@ -309,5 +327,24 @@ proof fn used_between_events(ticket: Ticket, count: Int, standing: Standing, fro
     used_between_events(ticket, count, standing, from, to - 1)
     events_by_is_prefix(ticket, count, to - 1)
     prove standing.is_stopped() == is_stopped_after(ticket.events[..count])
+  }
+}
+
+proof fn late_between_events(ticket: Ticket, count: Int, from: Int, to: Int) {
+  require ticket.opened <= from <= to and is_between_events(ticket, count, from, to)
+
+  spec allowance = allowance_after(ticket.first_promise, ticket.events[..count])
+
+  decreases to - from
+
+  claim ticket.was_late_before(to)
+    == (ticket.was_late_before(from) or (from < to and ticket.used_by(to - 1) > allowance))
+
+  if from < to {
+    late_between_events(ticket, count, from, to - 1)
+    events_by_is_prefix(ticket, count, to - 1)
+    if from < to - 1 { used_by_grows(ticket, to - 2, to - 1) }
+    prove ticket.was_late_before(to)
+      == (ticket.was_late_before(to - 1) or ticket.is_late_at(to - 1))
   }
 }
