@@ -142,6 +142,15 @@ fn describe_clock(standing: Standing, now: Instant) -> Text {
   if standing.calendar().is_open_at(now) { "running" } else { "out of hours" }
 }
 
+// No change of allowance hides a missed deadline.
+pub proof fn late_stays_marked(ticket: Ticket, past: Instant, now: Instant) {
+  require ticket.opened <= past < now
+  claim if cells(ticket.id, timer.read_timer(ticket, past), past) is [_, _, _, _, _, "LATE", _, _] {
+    cells(ticket.id, timer.read_timer(ticket, now), now)
+      is [_, _, _, _, _, "LATE" | "earlier", _, _]
+  }
+}
+
 // What happens after `now` changes no cell of a ticket's row.
 pub proof fn later_events_keep_row(a: Ticket, b: Ticket, now: Instant) {
   require a.opened <= now and a.agrees_until(b, now)

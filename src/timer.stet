@@ -197,6 +197,16 @@ pub proof fn events_keep_time_used(before: Ticket, after: Ticket, event: Event, 
   }
 }
 
+// No change of priority or allowance rewrites the seconds already used, wherever in a history it
+// is. They depend only on what happened before `now`, and not even on that second's own events.
+pub proof fn changes_keep_time_used(a: Ticket, b: Ticket, now: Instant) {
+  require a.opened <= now and a.agrees_until(b, now - 1)
+  claim read_timer(a, now).used == read_timer(b, now).used
+
+  used_by_agrees(a, b, now - 1, now - 1)
+  prove a.counts(now - 1) == b.counts(now - 1)
+}
+
 // What happens after `now` changes nothing in the reading, not even the deadline.
 pub proof fn later_events_keep_reading(a: Ticket, b: Ticket, now: Instant) {
   require a.opened <= now and a.agrees_until(b, now)
