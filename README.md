@@ -1,7 +1,8 @@
 # ticket-timer
 
 Works out each support ticket's working time used, time left and deadline, for any moment that you
-name. It handles regional calendars, overlapping holds, and moves from one calendar to another.
+name. It handles regional calendars, overlapping holds, moves from one calendar to another,
+priorities and extensions.
 
     stet build -o tmp/ticket-timer
     tmp/ticket-timer -c examples/calendars.txt examples/tickets.csv --at 2027-03-25T15:00Z
@@ -20,10 +21,13 @@ prints
 Without `--at`, the report is for the present. You can repeat `-c`, and name several ticket files.
 Every time, here and in the files, needs an offset or `Z`, and may leave out its seconds.
 
-The deadline is the first moment at which the whole allowance is used, in the local time of the
-calendar that the ticket is now on. Events after the named second play no part. A ticket on hold has
-no fixed deadline, so it shows the one that it would have if every hold ended at that moment. A
-deadline that has been reached stays put. `met` means that the ticket was resolved with time left.
+Left, `LATE` and Deadline go by the allowance in force at the named moment. The deadline is the
+first moment at which the whole of it is used, in the local time of the calendar that the clock now
+follows. Events after the named second play no part. A ticket on hold has no fixed deadline, so it
+shows the one that it would have if every hold ended at that moment. A deadline that has been
+reached stays put, unless the allowance changes. `met` means that the ticket is resolved and has
+time left. `earlier` means that it isn't late now, but a report for some earlier second would have
+said `LATE`. The last line counts those apart from the late ones.
 
 The exit code is 0 for a report, even with late tickets, 1 for a mistake in a file, 2 for a wrong
 command line or a file that can't be read, and 3 if the report couldn't be written. A closed pipe,
@@ -46,6 +50,19 @@ offset lasts forever, so list clock changes and holidays as far ahead as your de
 Each span starts on the days that its line names. So a night shift with a break takes two lines,
 such as `hours mon-fri 22:00-02:00` and `hours tue-sat 03:00-06:00`.
 
+## Priorities
+
+    priority normal 8h
+    priority urgent 4h on always
+
+These lines may stand anywhere in any calendar file. A name is one case-sensitive word that isn't a
+length. If any priority is defined, the report has a Priority column, with `-` for a ticket that has
+none.
+
+While a ticket's priority has `on`, its clock follows that calendar, and the Calendar column shows
+it. The clock goes back to the ticket's own calendar, from `open` or the latest `move`, when its
+priority no longer names one.
+
 ## Ticket histories
 
 These are CSV files. Rows can be in any order, except that a ticket's events with the same time have
@@ -59,17 +76,41 @@ reversed, with its header kept on top. Other columns are ignored.
 
 | Event | Fills in | Meaning |
 |-|-|-|
-| `open` | calendar, allowance | Starts the clock. An allowance is like `8h`, `90m` or `1h30m15s`. |
+| `open` | calendar, allowance | Starts the clock. An allowance is a priority's name, or a length like `8h`, `90m` or `1h30m15s`. |
 | `hold` | reason | Stops the clock. Holds that overlap need different reasons. |
 | `release` | reason | Ends the hold with that reason, unless a resolution already has. |
 | `move` | calendar | The remaining time follows that calendar. |
 | `resolve` | | Stops the clock until the ticket is reopened, and ends every hold that it has. |
 | `reopen` | | Carries on from the time already used, unless it has been held since. |
+| `allow` | allowance | Replaces the ticket's priority and length. A plain length leaves it with no priority. |
+| `extend` | allowance | Adds a length, and never a priority. Extensions add up, and outlast any `allow`. |
 
 A cell in one of these six columns has to stay on one line, so that stray quotes can't hide rows in
 it. Other columns may span lines, as notes do, and stray quotes there can't be told from a note. If
 one starts a cell in such a column and another ends a later one, the rows between are read as part
 of the note, and **are missing from the report with no warning**.
+
+## An escalation
+
+This ticket uses an hour on Friday. On Saturday it becomes urgent, which allows 4 hours in all and
+runs round the clock, so it's due at 13:00. An hour after that, the customer agrees to 2 more.
+
+    ticket,time,event,calendar,allowance,reason
+    T-6,2027-03-19T16:00Z,open,london,normal,
+    T-6,2027-03-20T10:00Z,allow,,urgent,
+    T-6,2027-03-20T14:00Z,extend,,2h,
+
+The extension moves the deadline, but doesn't hide that one was missed:
+
+    tmp/ticket-timer -c examples/calendars.txt -c examples/priorities.txt \
+      examples/escalation.csv --at 2027-03-20T14:30Z
+
+prints
+
+    Ticket  Calendar  Priority     Used     Left  Late     Deadline              Clock
+    T-6     always    urgent    5:30:00  0:30:00  earlier  2027-03-20 15:00:00Z  running
+
+    At 2027-03-20 14:30:00Z: 1 ticket, 0 late, 1 late earlier.
 
 ## What's proved, and what's tested
 
@@ -95,33 +136,43 @@ Proved, for every calendar and history once they've been read:
 
 - The time used is exactly the number of seconds in which the ticket was unresolved, had no hold,
   and was on a calendar that was open, by its hours, holidays and offset at that second. So
-  overlapping holds are excluded once. The weekly hours fall on the real days of the week.
+  overlapping holds are excluded once. The calendar is that of its priority at that second, if that
+  names one, and otherwise its own. The weekly hours fall on the real days of the week.
 - A hold that was placed before a resolution never stops the clock after it. If no hold is in force
   at any of a ticket's resolutions, each of its holds lasts until its release.
 - Adding a move, or any other event, to the end of a history doesn't change the time used before it.
-- Time used and time left add up to the allowance, and a ticket is late exactly when the time used
-  exceeds it. A late ticket's deadline is in the past.
+  Nor does a change of priority or allowance, wherever in the history it's added.
+- Time used and time left add up to the allowance, which is the ticket's present length plus its
+  extensions so far. A ticket is late exactly when the time used exceeds that. A late ticket's
+  deadline is in the past.
+- Once a ticket's row says `LATE`, its row for every later moment says `LATE` or `earlier`. It says
+  `earlier` exactly when the ticket isn't late but was at some earlier second, and just those
+  tickets are counted as late earlier.
 - The deadline is the first moment at which the allowance is used up. One that's still ahead comes
   true if nothing more happens to the ticket. During a hold, it's when the time left would run out,
   counting from the named moment.
 - Two histories that are the same up to the named second get the same row, in every cell, whatever
   events they have after it.
 - The table has one row for each ticket that has been opened by then. It says `LATE` for just those
-  that are late, and they're the ones that are counted as late. Its Calendar, Used and Left columns
-  hold that ticket's own calendar and figures.
+  that are late, and they're the ones that are counted as late. Its Calendar, Priority, Used and
+  Left cells hold the calendar that the ticket's clock follows, its priority and its figures.
 
 Only tested:
 
+- Reading `priority` lines, and finding the priority or calendar that a name stands for.
 - Reading a calendar's lines and a row's cells, refusing mistakes in them, and the line numbers that
   they're given. Generated calendars are read back. A stray byte is tried at each place in a sample,
   and one wrong row is hidden among generated ones. Each kind of line ending is tried, and so are
   generated extra columns. Stray quotes are tried in each used column of each pair of rows in a
   sample, with each kind of line ending between them.
 - Refusing a line break in a used column's heading or in a blank row.
-- Gathering each ticket's rows from the files, and listing tickets in the order of their first rows.
-- How lengths, deadlines, the Clock column and the last line are written, and the table's layout.
+- Gathering each ticket's rows from the files, and listing tickets in the order of their first rows,
+  which an `allow` or `extend` after the named second leaves alone.
+- How lengths, deadlines, the Clock column and the last line are written, and the table's layout,
+  including whether it has the Priority column.
 - The command line, the exit codes, and passing the files and the named moment to the proved code.
 
 The whole path from files to report is compared with a slow model. It gets up to six tickets, whose
-rows are shuffled over three files, at odd seconds and in any offset. Its calendars keep to half
-hours. A script runs 100,000 tickets, which take under a second.
+rows are shuffled over three files, at odd seconds and in any offset. They have priorities, cuts and
+extensions. Its calendars keep to half hours. A script runs 100,000 tickets, and one ticket with
+100,000 changes of allowance, each of which takes under a second.

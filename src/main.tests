@@ -5,6 +5,8 @@ import ./samples
 
 const example_calendars: [u8] = embed "../examples/calendars.txt"
 const example_tickets: [u8] = embed "../examples/tickets.csv"
+const example_priorities: [u8] = embed "../examples/priorities.txt"
+const example_escalation: [u8] = embed "../examples/escalation.csv"
 const header = "ticket,time,event,calendar,allowance,reason"
 
 fn with_tool(scene: fn()) {
@@ -27,6 +29,21 @@ test "the README's example" with scenarios {
   with_tool(() => {
     expect run_command("-c calendars tickets --at 2027-03-25T15:00Z")
       == CommandResult { stdout: expected }
+  })
+}
+
+test "the README's escalation" with scenarios {
+  expected = """
+    Ticket  Calendar  Priority     Used     Left  Late     Deadline              Clock
+    T-6     always    urgent    5:30:00  0:30:00  earlier  2027-03-20 15:00:00Z  running
+
+    At 2027-03-20 14:30:00Z: 1 ticket, 0 late, 1 late earlier.
+    """
+  with_tool(() => {
+    write_file("priorities", example_priorities)
+    write_file("escalation", example_escalation)
+    expect run_command("-c calendars -c priorities escalation --at 2027-03-20T14:30Z")
+      == printed(expected)
   })
 }
 
