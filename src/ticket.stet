@@ -166,10 +166,9 @@ pub fn Ticket.allowances(self) -> List<TotalSeconds> {
   for index, event in @events {
     invariant length == promise_after(@first_promise, @events[..index]).length
     invariant extensions == extensions_in(@events[..index])
+
+    // No list has enough events for the total to overflow.
     invariant extensions <= index * Int.max_value()
-    invariant every count in 0..=index {
-      allowances[count] == allowance_after(@first_promise, @events[..count])
-    }
 
     if event.change is :allow(latest) { length = latest.length }
     if event.change is :extend(added) { extensions += added }

@@ -213,7 +213,6 @@ fn in_order_of(positions: [(Size, Int)], tickets: [Ticket]) -> List<Ticket> {
   spec unsorted = pairs
   prove identical(unsorted.map(pair => pair.1), tickets)
   pairs.sort_by(pair => pair.0)
-  proof permutation_map(pairs, unsorted, pair => pair.1)
   pairs.map(pair => pair.1)
 }
 

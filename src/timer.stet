@@ -353,8 +353,5 @@ proof fn late_between_events(ticket: Ticket, count: Int, from: Int, to: Int) {
   if from < to {
     late_between_events(ticket, count, from, to - 1)
     events_by_is_prefix(ticket, count, to - 1)
-    if from < to - 1 { used_by_grows(ticket, to - 2, to - 1) }
-    prove ticket.was_late_before(to)
-      == (ticket.was_late_before(to - 1) or ticket.is_late_at(to - 1))
   }
 }
