@@ -2,7 +2,11 @@
 
 ## Open questions
 
-None.
+- Should `--due-within` leave out a ticket that's marked `earlier`? The request for it leaves out
+  every ticket that's resolved within its allowance or due after the window, and doesn't mention
+  `earlier`. But then an extension would take a `LATE` ticket out of the report, against rule 11.
+  The rule comes first, so such a ticket is always listed. To leave it out, limit rule 11 to the
+  full report.
 
 ## Rules that must always hold
 
@@ -26,6 +30,10 @@ None.
 11. No change of allowance hides a missed deadline. Once a ticket's report says `LATE`, every report
     for a later moment says `LATE` or `earlier`, and only such a ticket is ever marked `earlier`.
 12. Changing a priority or an allowance never changes the seconds already used.
+13. `--due-within` leaves out no unresolved ticket that's due by the window's end.
+14. A ticket that `--due-within` lists has the same cells as in the full report.
+15. Without `--due-within`, the report is the full one: no deadline leaves a ticket out or moves its
+    row.
 
 ## Other rules
 
@@ -75,6 +83,8 @@ None.
 - In a calendar file, `#` always starts a comment, so a name can't contain one. Several spaces in a
   name become one, which is how a ticket's row has to write it.
 - A column that the program uses can appear only once. Other columns may share a name.
-- Tickets are listed in the order of their first rows, not counting an `allow` or `extend` that's
-  dated after the named second.
+- The full report lists tickets in the order of their first rows, not counting an `allow` or
+  `extend` that's dated after the named second.
+- With `--due-within`, an `earlier` ticket whose deadline is `met` or "after the year 9999" comes
+  after those in its group that show a moment.
 - Times are in the years 0 to 9999. A later deadline is shown as "after the year 9999".
