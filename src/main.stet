@@ -10,19 +10,24 @@ import ./mistake { Mistake }
 import ./report
 import ./ticket { Ticket }
 import ./ticket_file { Histories }
-import ./times { Instant }
+import ./times { Instant, Seconds }
 
 // Reports each support ticket's working time used, time left and deadline.
 data Options {
   tickets: Files,  // CSV files with the columns ticket, time, event, calendar, allowance and reason
   calendars: Files,  // a file of calendars and priorities
   at: Text?,  // the moment to report on, such as 2027-01-06T09:30+01:00 (default: now)
+  // list only what's due within this much ordinary time, such as 8h, or was ever late
+  due_within: Text?,
 }
 
 type Files = List<cli.File> where it.size > 0, "needs at least one file"
 
 Options is cli.Cli {
-  tickets as "TICKETS", calendars as "-c --calendars FILE", at as "--at TIME"
+  tickets as "TICKETS",
+  calendars as "-c --calendars FILE",
+  at as "--at TIME",
+  due_within as "--due-within LENGTH"
 }
 
 fn read_definitions(files: Files) -> Definitions {
@@ -40,10 +45,10 @@ fn read_tickets(files: Files, defined: Definitions, now: Instant) -> List<Ticket
   histories.listed_at(now)
 }
 
-fn report_on_files(options: Options, now: Instant) -> Text {
+fn report_on_files(options: Options, now: Instant, window: Seconds?) -> Text {
   defined = read_definitions(options.calendars)
   tickets = read_tickets(options.tickets, defined, now)
-  report.report(tickets, now, shows_priorities: not defined.priorities.is_empty())
+  report.report(tickets, now, shows_priorities: not defined.priorities.is_empty(), window: window)
 }
 
 fn chosen_moment(at: Text?) -> Instant? {
@@ -62,7 +67,13 @@ fn report_error(exit_code: u8, message: Str) -> u8 {
 fn main() -> u8 {
   options = cli.read<Options>("ticket-timer") catch e { return cli.report(e) }
   now = chosen_moment(options.at) else return report_error(2, "--at {times.not_a_time}")
-  text = report_on_files(options, now) catch failure {
+  var window: Seconds? = none
+  if options.due_within is some(length) {
+    window = times.parse_length(length)
+    if window is none { return report_error(2, "--due-within {times.not_a_length}") }
+  }
+
+  text = report_on_files(options, now, window) catch failure {
     return match failure {
       Mistake(found) => report_error(1, found.describe())
       io.Error(e) => report_error(2, "{e}")

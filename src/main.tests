@@ -437,6 +437,100 @@ test "a priority's calendar has to be defined" with scenarios {
   })
 }
 
+const three_desks = """
+  calendar london
+    hours mon-fri 09:00-17:00
+    offset +00:00
+  calendar tokyo
+    hours mon-fri 09:00-18:00
+    offset +09:00
+  calendar boston
+    hours mon-fri 09:00-17:00
+    offset -05:00
+  """
+
+const desks_and_priorities = """
+  {three_desks}
+  calendar always
+    hours mon-sun 00:00-24:00
+    offset +00:00
+  priority normal 8h
+  priority urgent 4h on always
+  """
+
+fn run_due_within(
+  length: Str,
+  day_and_time: Str,
+  rows: Str,
+  calendars: Str = three_desks,
+) -> CommandResult {
+  write_file("c.txt", calendars)
+  write_file("t.csv", "{header}\n{rows}\n")
+  run_command("-c c.txt t.csv --at 2027-03-{day_and_time}Z --due-within {length}")
+}
+
+test "with nothing due, the headings stand alone" with scenarios {
+  expected = """
+    Ticket  Calendar  Used  Left  Late  Deadline  Clock
+
+    At 2027-03-01 12:00:00Z: 0 tickets, 0 late, 1 not shown.
+    """
+  with_tool(() => {
+    expect run_due_within("1h", "01T12:00", "A,2027-03-01T09:00Z,open,london,8h,")
+      == printed(expected)
+  })
+}
+
+test "even the longest window leaves out a deadline after the year 9999" with scenarios {
+  rows = """
+    A,2027-03-01T09:00Z,open,london,99999999h,
+    B,2027-03-01T09:00Z,open,london,8h,
+    C,2027-03-01T13:00Z,open,london,8h,
+    """
+  expected = """
+    Ticket  Calendar     Used     Left  Late  Deadline              Clock
+    B       london    3:00:00  5:00:00  no    2027-03-01 17:00:00Z  running
+
+    At 2027-03-01 12:00:00Z: 1 ticket, 0 late, 1 not shown, and 1 more not yet opened.
+    """
+  with_tool(() => {
+    expect run_due_within("{Int.max_value()}s", "01T12:00", rows) == printed(expected)
+  })
+}
+
+test "a rise doesn't hide a missed deadline by moving it out of the window" with scenarios {
+  rows = """
+    A,2027-03-01T09:00Z,open,london,1h,
+    A,2027-03-01T11:00Z,extend,,7h,
+    B,2027-03-01T09:00Z,open,london,1h,
+    B,2027-03-01T11:00Z,resolve,,,
+    B,2027-03-01T11:30Z,allow,,8h,
+    C,2027-03-01T09:00Z,open,london,1h,
+    C,2027-03-01T10:00Z,extend,,7h,
+    """
+  expected = """
+    Ticket  Calendar     Used     Left  Late     Deadline              Clock
+    A       london    3:00:00  5:00:00  earlier  2027-03-01 17:00:00Z  running
+    B       london    2:00:00  6:00:00  earlier  met                   resolved
+
+    At 2027-03-01 12:00:00Z: 2 tickets, 0 late, 2 late earlier, 1 not shown.
+    """
+  with_tool(() => {
+    expect run_due_within("1h", "01T12:00", rows) == printed(expected)
+  })
+}
+
+test "a window has to be a length, and can't be a priority" with scenarios {
+  row = "A,2027-03-01T09:00Z,open,london,normal,"
+  with_tool(() => {
+    for length in ["urgent", "8", "1d", "1.5h", "500ms", "30m1h", "-1h", "9999999999999999h", ""] {
+      outcome = run_due_within(length, "01T12:00", row, desks_and_priorities)
+      expect outcome.exit_code == 2 and outcome.stdout == ""
+      expect outcome.stderr.lines()[0].contains("--due-within")
+    }
+  })
+}
+
 test "a ticket's name can't forge a line of the report" with scenarios {
   with_tool(() => {
     write_file("odd", "{header}\n\"A\rB\u{1b}[2J\",2027-03-25T14:00Z,open,tokyo,99999999h,")

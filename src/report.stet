@@ -1,9 +1,10 @@
 // Lays out the tickets' timers as a table.
 import unicode
 import ./calendar { Calendar }
+import ./due
 import ./ticket { Standing, Ticket }
 import ./timer { Deadline, Reading }
-import ./times { Instant, format_length }
+import ./times { Instant, Seconds, format_length }
 
 const headings: List<Text> = [
   "Ticket", "Calendar", "Priority", "Used", "Left", "Late", "Deadline", "Clock",
@@ -11,15 +12,27 @@ const headings: List<Text> = [
 
 const priority_column = 2
 
-pub fn report(tickets: [Ticket], now: Instant, shows_priorities: Bool) -> Text {
+// With no window, this is the full report.
+pub fn report(
+  tickets: [Ticket],
+  now: Instant,
+  shows_priorities: Bool,
+  window: Seconds? = none,
+) -> Text {
   claim terminates
 
-  (rows, late, late_earlier) = tabulate(tickets, now)
+  (rows, late, late_earlier) = match window {
+    some(length) => tabulate(due.due_within(tickets, now, length), now)
+    none => tabulate(tickets, now)
+  }
+
   shown = rows.size - 1
+  opened = tickets.count(ticket => ticket.opened <= now)
   var summary = "At {times.format_instant(now, 0)}: {shown.with_noun("ticket", "tickets")}, {late.with_commas()} late"
   if late_earlier > 0 { summary.add(", {late_earlier.with_commas()} late earlier") }
-  if shown < tickets.size {
-    summary.add(", and {(tickets.size - shown).with_commas()} more not yet opened")
+  if shown < opened { summary.add(", {(opened - shown).with_commas()} not shown") }
+  if opened < tickets.size {
+    summary.add(", and {(tickets.size - opened).with_commas()} more not yet opened")
   }
 
   "{lay_out(rows, shows_priorities)}\n{summary}.\n"

@@ -10,6 +10,13 @@ pub type Deadline =
   | after_year_9999
   | met  // The ticket was resolved with time to spare.
 
+pub fn Deadline.moment(self) -> Instant? {
+  match self {
+    :reached(moment) | :ahead(moment) | :if_resumed(moment) => moment
+    :after_year_9999 | :met => none
+  }
+}
+
 type TimeLeft = i128 where it >= first_instant - last_instant
 
 pub data Reading {
