@@ -469,6 +469,122 @@ fn run_due_within(
   run_command("-c c.txt t.csv --at 2027-03-{day_and_time}Z --due-within {length}")
 }
 
+test "a deadline at the window's very end is inside it, and one a second later isn't"
+    with scenarios {
+  rows = """
+    A,2027-03-01T09:00Z,open,london,8h,
+    B,2027-03-01T09:00Z,open,london,7h,
+    C,2027-03-01T09:00Z,open,london,7h1s,
+    D,2027-03-01T09:00Z,open,london,2h,
+    E,2027-03-01T09:00Z,open,london,4h,
+    F,2027-03-01T09:00Z,open,london,4h,
+    F,2027-03-01T10:00Z,resolve,,,
+    G,2027-03-01T13:00Z,open,london,1h,
+    """
+  expected = """
+    Ticket  Calendar     Used      Left  Late  Deadline              Clock
+    D       london    3:00:00  -1:00:00  LATE  2027-03-01 11:00:00Z  running
+    E       london    3:00:00   1:00:00  no    2027-03-01 13:00:00Z  running
+    B       london    3:00:00   4:00:00  no    2027-03-01 16:00:00Z  running
+
+    At 2027-03-01 12:00:00Z: 3 tickets, 1 late, 3 not shown, and 1 more not yet opened.
+    """
+  with_tool(() => {
+    expect run_due_within("4h", "01T12:00", rows) == printed(expected)
+  })
+}
+
+test "deadlines are compared as moments, and ties keep the full report's order" with scenarios {
+  rows = """
+    Z,2027-03-01T06:00Z,open,boston,1h,
+    Y,2027-03-01T06:00Z,open,london,3h,
+    A,2027-03-01T05:00Z,open,london,6h,
+    X,2027-03-01T06:00Z,open,tokyo,2h30m,
+    """
+  expected = """
+    Ticket  Calendar     Used     Left  Late  Deadline                   Clock
+    X       tokyo     1:00:00  1:30:00  no    2027-03-01 17:30:00+09:00  running
+    Y       london    0:00:00  3:00:00  no    2027-03-01 12:00:00Z       out of hours
+    Z       boston    0:00:00  1:00:00  no    2027-03-01 10:00:00-05:00  out of hours
+    A       london    0:00:00  6:00:00  no    2027-03-01 15:00:00Z       out of hours
+
+    At 2027-03-01 07:00:00Z: 4 tickets, 0 late.
+    """
+  with_tool(() => {
+    expect run_due_within("8h", "01T07:00", rows) == printed(expected)
+  })
+}
+
+test "the window is in ordinary time, and goes by the allowance in force" with scenarios {
+  rows = """
+    A,2027-03-05T09:30Z,open,london,normal,
+    B,2027-03-05T15:00Z,open,london,urgent,
+    C,2027-03-05T14:00Z,open,london,urgent,
+    C,2027-03-05T15:00Z,extend,,12h,
+    D,2027-03-05T14:00Z,open,london,normal,
+    D,2027-03-05T15:30Z,allow,,urgent,
+    """
+  expected = """
+    Ticket  Calendar  Priority     Used     Left  Late  Deadline              Clock
+    D       always    urgent    2:00:00  2:00:00  no    2027-03-05 18:00:00Z  running
+    B       always    urgent    1:00:00  3:00:00  no    2027-03-05 19:00:00Z  running
+
+    At 2027-03-05 16:00:00Z: 2 tickets, 0 late, 2 not shown.
+    """
+  with_tool(() => {
+    expect run_due_within("8h", "05T16:00", rows, desks_and_priorities) == printed(expected)
+  })
+}
+
+test "a ticket on hold goes by the deadline that it shows" with scenarios {
+  rows = """
+    A,2027-03-01T09:00Z,open,london,2h,
+    A,2027-03-01T10:00Z,hold,,,customer
+    B,2027-03-01T09:00Z,open,london,4h,
+    B,2027-03-01T10:00Z,hold,,,supplier
+    C,2027-03-01T09:00Z,open,london,30m,
+    C,2027-03-01T10:00Z,hold,,,customer
+    D,2027-03-01T09:00Z,open,london,99999999h,
+    """
+  expected = """
+    Ticket  Calendar     Used      Left  Late  Deadline                             Clock
+    C       london    1:00:00  -0:30:00  LATE  2027-03-01 09:30:00Z                 on hold: customer
+    A       london    1:00:00   1:00:00  no    2027-03-01 13:00:00Z if resumed now  on hold: customer
+
+    At 2027-03-01 12:00:00Z: 2 tickets, 1 late, 2 not shown.
+    """
+  with_tool(() => {
+    expect run_due_within("1h30m", "01T12:00", rows) == printed(expected)
+  })
+}
+
+test "resolved tickets come last, and one that used just its allowance is left out" with scenarios {
+  rows = """
+    A,2027-03-01T09:00Z,open,london,1h,
+    A,2027-03-01T11:00Z,resolve,,,
+    B,2027-03-01T09:00Z,open,london,2h,
+    B,2027-03-01T11:00Z,resolve,,,
+    C,2027-03-01T09:00Z,open,london,3h,
+    D,2027-03-01T09:00Z,open,london,2h,
+    D,2027-03-01T10:00Z,resolve,,,
+    D,2027-03-01T10:30Z,reopen,,,
+    E,2027-03-01T09:00Z,open,london,30m,
+    E,2027-03-01T11:30Z,resolve,,,
+    """
+  expected = """
+    Ticket  Calendar     Used      Left  Late  Deadline              Clock
+    D       london    2:30:00  -0:30:00  LATE  2027-03-01 11:30:00Z  running
+    C       london    3:00:00   0:00:00  no    2027-03-01 12:00:00Z  running
+    E       london    2:30:00  -2:00:00  LATE  2027-03-01 09:30:00Z  resolved
+    A       london    2:00:00  -1:00:00  LATE  2027-03-01 10:00:00Z  resolved
+
+    At 2027-03-01 12:00:00Z: 4 tickets, 3 late, 1 not shown.
+    """
+  with_tool(() => {
+    expect run_due_within("0h", "01T12:00", rows) == printed(expected)
+  })
+}
+
 test "with nothing due, the headings stand alone" with scenarios {
   expected = """
     Ticket  Calendar  Used  Left  Late  Deadline  Clock
@@ -517,6 +633,23 @@ test "a rise doesn't hide a missed deadline by moving it out of the window" with
     """
   with_tool(() => {
     expect run_due_within("1h", "01T12:00", rows) == printed(expected)
+  })
+}
+
+test "a deadline that isn't a moment comes last in its group" with scenarios {
+  rows = """
+    A,2027-03-01T09:00Z,open,london,1h,
+    A,2027-03-01T11:00Z,resolve,,,
+    A,2027-03-01T11:00Z,extend,,8h,
+    B,2027-03-01T09:00Z,open,london,1h,
+    B,2027-03-01T11:00Z,resolve,,,
+    C,2027-03-01T09:00Z,open,london,1h,
+    C,2027-03-01T11:00Z,extend,,99999999h,
+    D,2027-03-01T09:00Z,open,london,4h,
+    """
+  with_tool(() => {
+    lines = run_due_within("1h", "01T12:00", rows).stdout.lines()
+    expect lines[1..5].map(line => line.first_bytes(1)).join("") == "DCBA"
   })
 }
 
