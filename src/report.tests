@@ -90,14 +90,16 @@ fn is_away(history: History, second: Int) -> Bool {
 
 fn next_tick(second: Int) -> Int { (second / tick_length + 1) * tick_length }
 
-// Returns the row, and its Late cell.
+// `late` is the Late cell, and `due` is the second in the Deadline cell, unless that says `met`.
+data ExpectedRow { line: Text, late: Text, is_resolved: Bool, due: Int? }
+
 fn expected_row(
   home: Region,
   away: Region,
   history: History,
   now: Int,
   has_priorities: Bool,
-) -> (Text, Text) {
+) -> ExpectedRow {
   allowance = allowance_at(history, now)
   var used = 0, runs_out = history.opened, second = history.opened, was_late = false
   while second < now {
@@ -145,29 +147,62 @@ fn expected_row(
   figures = "{length_text(used)} {length_text(allowance - used)}"
   late = if used > allowance { "LATE" } else if was_late { "earlier" } else { "no" }
   priority = if has_priorities { " {grant_at(history, now).level?.name else "-"}" } else { "" }
-  ("{history.id} {name}{priority} {figures} {late} {deadline} {clock}", late)
+  ExpectedRow {
+    line: "{history.id} {name}{priority} {figures} {late} {deadline} {clock}",
+    late,
+    is_resolved,
+    due: if deadline == "met" { none } else { runs_out },
+  }
+}
+
+fn is_left_out(row: ExpectedRow, window_end: Int) -> Bool {
+  if row.late == "earlier" { return false }  // Rule 11 in NOTES.md
+  (row.is_resolved and row.late != "LATE") or (row.due is some(second) and second > window_end)
+}
+
+fn rows_due_by(rows: [ExpectedRow], window_end: Int) -> List<ExpectedRow> {
+  var listed = List<ExpectedRow>()
+  for is_resolved in [false, true] {
+    group = rows.filter(row => row.is_resolved == is_resolved and not is_left_out(row, window_end))
+    for second in Set.of(group.filter_map(row => row.due)).keys().sorted() {
+      listed += group.filter(row => row.due == second)
+    }
+
+    listed += group.filter(row => row.due is none)
+  }
+
+  listed
 }
 
 // The lines have one space between words.
 fn expected_report(
-  home: Region,
-  away: Region,
-  histories: [History],
+  all_rows: [ExpectedRow],
+  unopened: Int,
   now: Int,
   has_priorities: Bool,
+  window: Int?,
 ) -> List<Text> {
-  rows = histories
-    .filter(history => history.opened <= now)
-    .map(history => expected_row(home, away, history, now, has_priorities))
+  rows = if window is some(length) { rows_due_by(all_rows, now + length) } else { copy all_rows }
   listed = if rows.size == 1 { "1 ticket" } else { "{rows.size} tickets" }
-  unopened = histories.size - rows.size
+  hidden = if rows.size == all_rows.size { "" } else { ", {all_rows.size - rows.size} not shown" }
   others = if unopened == 0 { "" } else { ", and {unopened} more not yet opened" }
-  (late, earlier) = (rows.count(row => row.1 == "LATE"), rows.count(row => row.1 == "earlier"))
+  (late, earlier) =
+    (rows.count(row => row.late == "LATE"), rows.count(row => row.late == "earlier"))
   marked = if earlier == 0 { "" } else { ", {earlier} late earlier" }
-  summary = "At {exports.time_text(now, 0)}: {listed}, {late} late{marked}{others}."
+  summary = "At {exports.time_text(now, 0)}: {listed}, {late} late{marked}{hidden}{others}."
   priority = if has_priorities { " Priority" } else { "" }
   var lines: List<Text> = ["Ticket Calendar{priority} Used Left Late Deadline Clock"]
-  lines + rows.map(row => row.0) + ["", summary]
+  lines + rows.map(row => row.line) + ["", summary]
+}
+
+// No window, an empty one, and those that end at each deadline that's ahead, or a second before it.
+fn windows_to_try(rows: [ExpectedRow], now: Int) -> List<Seconds?> {
+  var windows: List<Seconds?> = [none, 0]
+  for second in rows.filter_map(row => row.due) {
+    if second > now { windows += [second - now, second - now - 1] }
+  }
+
+  windows
 }
 
 type Sketches = List<Sketch> where 1 <= it.size <= 6
@@ -201,9 +236,14 @@ test "the report matches a model, for tickets that are mixed up in several files
     counted = records.filter(record => record.at <= now or record.event is not "allow" | "extend")
     listed =
       histories.sorted_by(history => counted.find_where(record => record.id == history.id) else 0)
+    rows = listed
+      .filter(history => history.opened <= now)
+      .map(history => expected_row(home, away, history, now, has_priorities))
     tickets = read.listed_at(moment_of(now).seconds())
-    lines = report(tickets, moment_of(now).seconds(), has_priorities).lines()
-    expect lines.map(line => line.words().list().join(" "))
-      == expected_report(home, away, listed, now, has_priorities)
+    for window in windows_to_try(rows, now) {
+      lines = report(tickets, moment_of(now).seconds(), has_priorities, window).lines()
+      expect lines.map(line => line.words().list().join(" "))
+        == expected_report(rows, listed.size - rows.size, now, has_priorities, window)
+    }
   }
 }
