@@ -28,6 +28,21 @@ awk -v header=$header 'BEGIN {
 "$PROGRAM" -c calendars many --at 2028-01-01T00:00Z > out
 grep -q '100,000 tickets, 50,000 late' out
 
+# The late ones all have the same deadline, so they keep their order and their cells.
+grep LATE out > late
+"$PROGRAM" -c calendars many --at 2028-01-01T00:00Z --due-within 8h > out
+grep -q '50,000 tickets, 50,000 late, 50,000 not shown' out
+grep LATE out | cmp - late
+
+# Each ticket is due a second before the one above it, and only the first is outside the window.
+awk -v header=$header 'BEGIN {
+  print header
+  for (id = 100000; id > 0; id--) print id ",2027-01-04T09:00Z,open,always," id "s,"
+}' > backward
+"$PROGRAM" -c calendars backward --at 2027-01-04T09:00Z --due-within 99999s > out
+grep -q '99,999 tickets, 0 late, 1 not shown' out
+awk '$2 == "always" && $1 == NR - 1 { in_place++ } END { exit in_place != 99999 }' out
+
 # 200,000 holds are on at once, for one hour.
 awk -v header=$header 'BEGIN {
   print header "\nlong,2027-01-04T09:00Z,open,c0,8h,"
