@@ -76,6 +76,7 @@ spec fn shows_figures(row: [Text], ticket: Ticket, now: Int) -> Bool {
 fn tabulate(tickets: [Ticket], now: Instant) -> (List<List<Text>>, Size, Size) {
   spec listed = opened_by(tickets, now)
   claim result.0.size == 1 + listed.size
+  claim result.0[0] == headings
   claim every index, ticket in listed {
     result.0[1 + index] == cells(ticket.id, timer.read_timer(ticket, now), now)
   }
@@ -104,7 +105,7 @@ fn tabulate(tickets: [Ticket], now: Instant) -> (List<List<Text>>, Size, Size) {
   for done, ticket in tickets {
     spec so_far = opened_by(tickets[..done], now)
 
-    invariant rows.size == 1 + so_far.size
+    invariant rows.size == 1 + so_far.size and rows[0] == headings
     invariant late == so_far.count(earlier => earlier.is_late_at(now))
     invariant late_earlier == so_far.count(earlier => was_only_late_earlier(earlier, now))
     invariant every index, earlier in so_far {
@@ -161,6 +162,24 @@ pub proof fn late_stays_marked(ticket: Ticket, past: Instant, now: Instant) {
   claim if cells(ticket.id, timer.read_timer(ticket, past), past) is [_, _, _, _, _, "LATE", _, _] {
     cells(ticket.id, timer.read_timer(ticket, now), now)
       is [_, _, _, _, _, "LATE" | "earlier", _, _]
+  }
+}
+
+// A listed ticket has the same cells as in the full report.
+pub proof fn window_keeps_cells(tickets: [Ticket], now: Instant, window: Seconds) {
+  claim every row in tabulate(due.due_within(tickets, now, window), now).0 {
+    tabulate(tickets, now).0.has(row)
+  }
+
+  if due.due_within(tickets, now, window) returns listed
+      and tabulate(listed, now) returns (rows, _, _)
+      and tabulate(tickets, now) returns (all_rows, _, _) {
+    prove every ticket in opened_by(listed, now) { opened_by(tickets, now).count_of(ticket) > 0 }
+    prove every index, ticket in opened_by(listed, now) {
+      any place, other in opened_by(tickets, now) {
+        identical(other, ticket) and all_rows[1 + place] == rows[1 + index]
+      }
+    }
   }
 }
 

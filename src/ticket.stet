@@ -1,7 +1,7 @@
 // A ticket's history, and where its events leave it.
 import ./calendar { Calendar }
 import ./promise { Priority, Promise }
-import ./times { Instant, Seconds, TotalSeconds }
+import ./times { Instant, Seconds, TotalSeconds, last_instant }
 
 // A hold and its release name the same reason. A resolution ends every hold that the ticket has.
 pub type Change =
@@ -143,6 +143,34 @@ pub spec fn Ticket.runs_out_at(self, allowance: Int, moment: Int) -> Bool {
   @opened <= moment
     and @used_by(moment) == allowance
     and (moment == @opened or @used_by(moment - 1) < allowance)
+}
+
+pub spec fn Ticket.is_resolved_at(self, second: Int) -> Bool {
+  is_resolved_after(@events_by(second))
+}
+
+// The time that would be used by a moment, if every hold ended at `now` and nothing more happened.
+pub spec fn Ticket.forecast_used_by(self, moment: Int, now: Int) -> Int {
+  if moment <= now { return @used_by(moment) }
+  @used_by(now) + if @is_resolved_at(now) { 0 } else { @calendar_at(now).open_count(now, moment) }
+}
+
+// The deadline as it stands at `now`, unless it's met or after the year 9999.
+pub spec fn Ticket.due_at(self, now: Int) -> Int? { @due_before(last_instant + 1, now) }
+
+spec fn Ticket.due_before(self, end: Int, now: Int) -> Int? {
+  decreases end - @opened
+  claim if result is some(due) {
+    @opened <= due < end and @forecast_used_by(due, now) >= @allowance_at(now)
+  }
+
+  claim every moment in @opened..(result else end) {
+    @forecast_used_by(moment, now) < @allowance_at(now)
+  }
+
+  if end <= @opened { return none }
+  if @due_before(end - 1, now) is some(earlier) { return earlier }
+  if @forecast_used_by(end - 1, now) >= @allowance_at(now) { end - 1 } else { none }
 }
 
 // Whether the two histories are the same up to `now`. After it, each may have any events, or none.

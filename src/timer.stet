@@ -245,6 +245,33 @@ pub proof fn later_events_keep_reading(a: Ticket, b: Ticket, now: Instant) {
   }
 }
 
+pub proof fn deadline_is_due_at(ticket: Ticket, now: Instant, reading: Reading) {
+  require ticket.opened <= now and reading.standing.follows(ticket, ticket.events_by(now))
+  require reading.left == ticket.allowance_at(now) - ticket.used_by(now)
+  require is_right_deadline(reading, ticket, now)
+  claim reading.deadline.moment() == ticket.due_at(now)
+
+  // The forecast only grows, so the allowance isn't used up at any earlier moment.
+  end = reading.deadline.moment() else (last_instant + 1)
+  prove every moment in ticket.opened..end {
+    ticket.forecast_used_by(moment, now) < ticket.allowance_at(now)
+  } by {
+    forecast_grows(ticket, now, moment, end - 1)
+  }
+
+  prove if end <= last_instant {
+    ticket.opened <= end and ticket.forecast_used_by(end, now) >= ticket.allowance_at(now)
+  }
+}
+
+proof fn forecast_grows(ticket: Ticket, now: Int, from: Int, to: Int) {
+  require ticket.opened <= now and ticket.opened <= from <= to
+  claim ticket.forecast_used_by(from, now) <= ticket.forecast_used_by(to, now)
+
+  used_by_grows(ticket, min(from, now), min(to, now))
+  calendar.counts_add_up(ticket.calendar_at(now), now, max(from, now), max(to, now))
+}
+
 proof fn used_by_agrees(a: Ticket, b: Ticket, now: Int, moment: Int) {
   require a.agrees_until(b, now) and moment <= now
   decreases moment - a.opened
