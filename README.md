@@ -33,6 +33,33 @@ The exit code is 0 for a report, even with late tickets, 1 for a mistake in a fi
 command line or a file that can't be read, and 3 if the report couldn't be written. A closed pipe,
 as with `| head`, ends it quietly with 141.
 
+## What's due next
+
+For a handover, `--due-within LENGTH` leaves out the tickets that you needn't worry about:
+
+    tmp/ticket-timer -c examples/calendars.txt examples/tickets.csv --at 2027-03-25T15:00Z \
+      --due-within 16h
+
+prints
+
+    Ticket  Calendar     Used      Left  Late  Deadline                   Clock
+    T-4     london    8:00:00  -4:00:00  LATE  2027-03-25 11:00:00Z       running
+    T-3     tokyo     3:00:00   5:00:00  no    2027-03-26 15:00:00+09:00  out of hours
+
+    At 2027-03-25 15:00:00Z: 2 tickets, 1 late, 3 not shown.
+
+The window ends LENGTH after the named moment, in ordinary time and not working time. LENGTH is
+written like `8h`, `1h30m` or `0h`, and can't be a priority's name.
+
+A ticket is left out if it's resolved within its allowance, or due after the window ends. A deadline
+at the very end is inside the window, and "after the year 9999" never is. A ticket on hold goes by
+the deadline that it shows. But one that's marked `earlier` is always listed, as a `LATE` one is, so
+that no change of allowance hides a missed deadline.
+
+Unresolved tickets come first, and then resolved ones. Each group has its earliest deadline first,
+whatever the offsets, and ties keep the full report's order. The last line counts the listed
+tickets, and then any that were left out.
+
 ## Calendars
 
     calendar london
@@ -153,9 +180,12 @@ Proved, for every calendar and history once they've been read:
   counting from the named moment.
 - Two histories that are the same up to the named second get the same row, in every cell, whatever
   events they have after it.
-- The table has one row for each ticket that has been opened by then. It says `LATE` for just those
-  that are late, and they're the ones that are counted as late. Its Calendar, Priority, Used and
-  Left cells hold the calendar that the ticket's clock follows, its priority and its figures.
+- The full table has one row for each ticket that has been opened by then. It says `LATE` for just
+  those that are late, and they're the ones that are counted as late. Its Calendar, Priority, Used
+  and Left cells hold the calendar that the ticket's clock follows, its priority and its figures.
+- Of those tickets, `--due-within` lists just the ones that are unresolved and due by the window's
+  end, or have ever been late. Each is listed once, with the same cells as in the full table.
+  Unresolved tickets come first, each group is in order of deadline, and ties keep their order.
 
 Only tested:
 
@@ -170,9 +200,12 @@ Only tested:
   which an `allow` or `extend` after the named second leaves alone.
 - How lengths, deadlines, the Clock column and the last line are written, and the table's layout,
   including whether it has the Priority column.
-- The command line, the exit codes, and passing the files and the named moment to the proved code.
+- Counting the tickets that are not shown, or not yet opened.
+- The command line, the exit codes, and passing the files, the named moment and any window to the
+  proved code. That includes giving the full table when there's no `--due-within`.
 
 The whole path from files to report is compared with a slow model. It gets up to six tickets, whose
 rows are shuffled over three files, at odd seconds and in any offset. They have priorities, cuts and
-extensions. Its calendars keep to half hours. A script runs 100,000 tickets, and one ticket with
-100,000 changes of allowance, each of which takes under a second.
+extensions. Its calendars keep to half hours. Each report is tried in full, and with windows that
+end at each deadline ahead and a second before it. A script runs 100,000 tickets, with and without a
+window, and one ticket with 100,000 changes of allowance, each of which takes under a second.

@@ -32,6 +32,20 @@ test "the README's example" with scenarios {
   })
 }
 
+test "the README's handover" with scenarios {
+  expected = """
+    Ticket  Calendar     Used      Left  Late  Deadline                   Clock
+    T-4     london    8:00:00  -4:00:00  LATE  2027-03-25 11:00:00Z       running
+    T-3     tokyo     3:00:00   5:00:00  no    2027-03-26 15:00:00+09:00  out of hours
+
+    At 2027-03-25 15:00:00Z: 2 tickets, 1 late, 3 not shown.
+    """
+  with_tool(() => {
+    expect run_command("-c calendars tickets --at 2027-03-25T15:00Z --due-within 16h")
+      == printed(expected)
+  })
+}
+
 test "the README's escalation" with scenarios {
   expected = """
     Ticket  Calendar  Priority     Used     Left  Late     Deadline              Clock
