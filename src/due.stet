@@ -26,6 +26,8 @@ pub fn due_within(tickets: [Ticket], now: Instant, window: Seconds) -> List<Tick
   spec listed = tickets.filter(ticket => is_listed(ticket, now, window))
   claim is_permutation(result, listed)
   claim result.sorted((a, b) => comes_before(a, b, now))
+
+  // Ties keep the full report's order.
   claim every j in 0..result.size {
     every i in 0..j {
       comes_before(result[i], result[j], now) or appears_before(listed, result[i], result[j])
@@ -48,16 +50,7 @@ pub fn due_within(tickets: [Ticket], now: Instant, window: Seconds) -> List<Tick
     if needs_attention(reading, now, window) { chosen.push((rank(reading), ticket)) }
   }
 
-  spec unsorted = chosen
   chosen.sort_by(pair => pair.0)
-  prove every j in 0..chosen.size {
-    every i in 0..j {
-      chosen[i].0 < chosen[j].0 or appears_before(unsorted, chosen[i], chosen[j])
-    }
-  } by {
-    tied_items_kept_order(chosen, unsorted, i, j, (a, b) => a.0 < b.0)
-  }
-
   chosen.map(pair => pair.1)
 }
 
@@ -89,8 +82,6 @@ pub proof fn nothing_due_is_left_out(
   require ticket.forecast_used_by(moment, now) >= ticket.allowance_at(now)
 
   claim due_within(tickets, now, window).count_of(ticket) > 0
-
-  stays_listed(tickets, index, now, window)
 }
 
 // No window hides a missed deadline, whatever has happened to the ticket since.
@@ -104,15 +95,4 @@ pub proof fn late_stays_listed(
   require 0 <= index < tickets.size
   require tickets[index].opened <= past <= now and tickets[index].is_late_at(past)
   claim due_within(tickets, now, window).count_of(tickets[index]) > 0
-
-  stays_listed(tickets, index, now, window)
-}
-
-proof fn stays_listed(tickets: [Ticket], index: Int, now: Instant, window: Seconds) {
-  require 0 <= index < tickets.size and is_listed(tickets[index], now, window)
-  claim due_within(tickets, now, window).count_of(tickets[index]) > 0
-
-  listed = tickets.filter(ticket => is_listed(ticket, now, window))
-  prove listed.count_of(tickets[index]) > 0
-  permutation_count_of(due_within(tickets, now, window), listed, tickets[index])
 }

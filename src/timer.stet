@@ -258,18 +258,11 @@ pub proof fn deadline_is_due_at(ticket: Ticket, now: Instant, reading: Reading) 
   } by {
     forecast_grows(ticket, now, moment, end - 1)
   }
-
-  prove if end <= last_instant {
-    ticket.opened <= end and ticket.forecast_used_by(end, now) >= ticket.allowance_at(now)
-  }
 }
 
 proof fn forecast_grows(ticket: Ticket, now: Int, from: Int, to: Int) {
   require ticket.opened <= now and ticket.opened <= from <= to
   claim ticket.forecast_used_by(from, now) <= ticket.forecast_used_by(to, now)
-
-  used_by_grows(ticket, min(from, now), min(to, now))
-  calendar.counts_add_up(ticket.calendar_at(now), now, max(from, now), max(to, now))
 }
 
 proof fn used_by_agrees(a: Ticket, b: Ticket, now: Int, moment: Int) {
