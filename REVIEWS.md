@@ -1,0 +1,52 @@
+# Reviews
+
+## 2027-01-06, at 7cc2654
+
+**No bug found.**
+
+### What I tried
+
+- The 23 given cases, and a separate model of the rules in README.md and NOTES.md (not committed).
+  It agreed on every cell, the rows' order and the last line of 13,134 reports on 10,857 tickets.
+  They had night shifts, holidays, clock changes, overlapping holds, moves, reopenings, priorities,
+  cuts, extensions and ties, with windows that end at each deadline ahead and a second before it.
+- By hand: an allowance used exactly, `0h`, repeated and skipped hours, a leap second, the years 0
+  and 9999, and 19 odd values for `--due-within`.
+- Odd text: a byte-order mark, control characters, names that look like keywords, and a history
+  inside a note. Files that are repeated, joined, linked, piped, or cut short at each byte. The
+  report as its own input, and a full disk.
+- Size: a million changes to one ticket take 2 s. 10,000 files, or 2,000 extra columns, take under
+  1 s. A million unresolved tickets, up to ten years old, on 2,000 calendars with 30 years of
+  holidays take 22 s and 840 MB, or 32 s with `--due-within`. A third of those allowed `99999h`.
+
+### For the owner to decide
+
+None of these goes against README.md or NOTES.md, but each could hurt a user, and each exits with 0
+and no warning. Unless it says otherwise, ticket A opens on 2027-03-01 at 09:00Z, on `london` from
+examples/calendars.txt, and the report is for 12:00Z that day.
+
+1. **`--due-within` lists some tickets that the request said to leave out.** A has `1h`, is extended
+   by `7h` at 11:00, and is resolved at 11:30, within its allowance. `--due-within 8h` still lists
+   it, as `earlier` and `met`. Extended by `100h` and left open, it's listed though it's due on 17
+   March. Like those that were resolved late, such tickets stay in every later handover. Should
+   they go? This is the open question in NOTES.md.
+2. **Stray quotes in a notes column lose tickets.** If A's note is `"see`, and a later row's is
+   `screen 24"`, that row and those between vanish. Three tickets, one of them late, gave
+   `1 ticket, 0 late`. A quote that starts the column's heading does the same. Should a note with a
+   line that reads as a whole row get a warning?
+3. **An extension that's read twice counts twice.** A has `1h`, and a second file extends it by `1h`
+   at 09:30, so it's `LATE`. Name that file twice, and it says `no`. A repeated opening is refused.
+   Should a repeated file, or an identical `extend` row in another file, be refused too?
+4. **Editing a priority erases missed deadlines.** A opens as `normal`, and is `LATE` under
+   `priority normal 2h`. Change that line to `8h`, and it says `no`, and not `earlier`. Rule 11
+   holds only for the same files. Is it enough to give each new promise a new priority's name?
+5. **A newest-first export can hide a late ticket.** A has `2h`, is held and then resolved, both at
+   09:30, and is reopened at 10:00, so it's `LATE`. With the two tied rows reversed, it's on hold
+   and says `no`. Two `allow` rows with the same time flip likewise. README.md says to reverse such
+   a file. Should one that wasn't reversed get a warning?
+6. **A calendar can run out unnoticed.** `london` has no clock change after 2027. A `1h` ticket
+   that's opened at 2028-07-03T08:00Z says `no` at 09:30Z, though by summer time it's 30 minutes
+   late. Should a moment far past a calendar's last dated line get a warning?
+7. **A file that's cut short can still be read,** if the cut is at a line's end or in its last cell.
+   With the allowance as the last column, `2h30m` cut to `2h` makes A `LATE` at 11:15. Should a last
+   row with no line ending get a warning?
