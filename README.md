@@ -145,19 +145,20 @@ The proofs assume that Stet's own libraries keep their claims, and that memory d
 
 Proved, for any bytes in the files:
 
-- The program never panics. Making sense of the files' contents and working out the report both
-  come to an end, so each ticket gets an answer, or a mistake is reported.
+- The program never crashes. Once the files are loaded, it always finishes making a report or
+  finding a mistake.
 - A file that isn't UTF-8 is refused, with the first line that isn't.
-- The code that reads a row's values is never given a row with an LF in one of its six used cells.
+- No event is read from a row with a line break (LF or CR LF) in one of its six used cells.
 
 Proved, for each ticket's rows once they've been read:
 
-- They're put in time order, with none lost or repeated. At the same time, an opening is first, and
-  the others keep the order in which they were read.
+- They're put in time order, with none lost or repeated. Among rows with the same time, an opening
+  is first, and the others keep the order in which they were read.
 - They're accepted exactly when they begin with their only opening, resolutions and reopenings take
   turns, no hold is for a reason that's still in force, and each release is the first since its
   reason was last held. Otherwise the mistake names the earliest row that doesn't fit.
-- The ticket has just the opening and the events that those rows give.
+- The ticket has just the opening and the events that those rows give, with any fraction of a second
+  dropped from their times.
 
 Proved, for every calendar and history once they've been read:
 
@@ -167,39 +168,37 @@ Proved, for every calendar and history once they've been read:
   names one, and otherwise its own. The weekly hours fall on the real days of the week.
 - A hold that was placed before a resolution never stops the clock after it. If no hold is in force
   at any of a ticket's resolutions, each of its holds lasts until its release.
-- Adding a move, or any other event, to the end of a history doesn't change the time used before it.
-  Nor does a change of priority or allowance, wherever in the history it's added.
-- Time used and time left add up to the allowance, which is the ticket's present length plus its
-  extensions so far. A ticket is late exactly when the time used exceeds that. A late ticket's
-  deadline is in the past.
-- Once a ticket's row says `LATE`, its row for every later moment says `LATE` or `earlier`. It says
-  `earlier` exactly when the ticket isn't late but was at some earlier second, and just those
-  tickets are counted as late earlier.
-- The deadline is the first moment at which the allowance is used up. One that's still ahead comes
-  true if nothing more happens to the ticket. During a hold, it's when the time left would run out,
-  counting from the named moment.
-- Two histories that are the same up to the named second get the same row, in every cell, whatever
-  events they have after it.
-- The full table has one row for each ticket that has been opened by then. It says `LATE` for just
-  those that are late, and they're the ones that are counted as late. Its Calendar, Priority, Used
-  and Left cells hold the calendar that the ticket's clock follows, its priority and its figures.
-- Of those tickets, `--due-within` lists just the ones that are unresolved and due by the window's
-  end, or have ever been late. Each is listed once, with the same cells as in the full table.
-  Unresolved tickets come first, each group is in order of deadline, and ties keep their order.
+- No move, change of priority or allowance, or other event changes the time used before it.
+- Events after the named second change no cell of the ticket's row.
+- Time used and time left add up to the allowance: the length from the ticket's `open` or latest
+  `allow`, plus its extensions so far. A ticket is late exactly when the time used exceeds that.
+- The deadline is the first moment at which the allowance is used up, so a late ticket's is in the
+  past. One that's still ahead comes true if nothing more happens to the ticket. During a hold, it's
+  when the time left would run out, counting from the named moment.
+- The full table has one row for each ticket that has been opened by the named moment, with the
+  right Ticket, Calendar, Priority, Used and Left.
+- A row says `LATE` exactly when its ticket is late, and `earlier` exactly when it isn't, but was at
+  some earlier second. Both kinds are counted correctly.
+- Once a ticket's row says `LATE`, it says `LATE` or `earlier` for every later moment, **given the
+  same files**. The program remembers nothing between runs, so editing a priority or a calendar, or
+  adding a backdated row, can erase a missed deadline.
+- `--due-within` lists just the opened tickets that have ever been late, and those that are
+  unresolved and due by the window's end. Each is listed once, with the same cells as in the full
+  table. Unresolved tickets come first, each group is in order of deadline, and ties keep their
+  order.
 
 Only tested:
 
-- Reading `priority` lines, and finding the priority or calendar that a name stands for.
-- Reading a calendar's lines and a row's cells, refusing mistakes in them, and the line numbers that
-  they're given. Generated calendars are read back. A stray byte is tried at each place in a sample,
-  and one wrong row is hidden among generated ones. Each kind of line ending is tried, and so are
-  generated extra columns. Stray quotes are tried in each used column of each pair of rows in a
-  sample, with each kind of line ending between them.
-- Refusing a line break in a used column's heading or in a blank row.
-- Gathering each ticket's rows from the files, and listing tickets in the order of their first rows,
-  which an `allow` or `extend` after the named second leaves alone.
-- How lengths, deadlines, the Clock column and the last line are written, and the table's layout,
-  including whether it has the Priority column.
+- Reading calendars, priorities and a row's cells, finding what a name stands for, and refusing
+  mistakes in any of those with the right line number.
+- Refusing the other line breaks that could hide a row: one in a used column's heading or a blank
+  row, and unusual ones, such as a lone CR.
+- Gathering each ticket's rows from the files, and listing tickets in the order of their first rows.
+  An `allow` or `extend` after the named second doesn't count as a first row.
+- That the Deadline cell shows the deadline that was worked out, in the right local time, and that
+  the Clock cell says the right thing.
+- Printing the table and the last line: how lengths are written, which columns appear, their layout,
+  and that each count has the right label.
 - Counting the tickets that are not shown, or not yet opened.
 - The command line, the exit codes, and passing the files, the named moment and any window to the
   proved code. That includes giving the full table when there's no `--due-within`.
