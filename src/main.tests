@@ -678,6 +678,34 @@ test "a window has to be a length, and can't be a priority" with scenarios {
   })
 }
 
+const london_until_2027 = """
+  calendar london
+    hours mon-fri 09:00-17:00
+    offset +00:00
+    holiday 2027-03-26
+    offset +01:00 from 2027-03-28T01:00Z
+    offset +00:00 from 2027-10-31T01:00Z
+  """
+
+fn warning(calendar: Str, year: Int) -> Text {
+  "ticket-timer: warning: calendar `{calendar}` has no holiday or offset change after {year}\n"
+}
+
+test "a calendar that has run out gets a warning, and the report is the same" with scenarios {
+  expected = """
+    Ticket  Calendar     Used     Left  Late  Deadline              Clock
+    A       london    0:30:00  0:30:00  no    2028-07-03 10:00:00Z  running
+
+    At 2028-07-03 09:30:00Z: 1 ticket, 0 late.
+    """
+  with_tool(() => {
+    write_file("c.txt", london_until_2027)
+    write_file("t.csv", "{header}\nA,2028-07-03T08:00Z,open,london,1h,\n")
+    expect run_command("-c c.txt t.csv --at 2028-07-03T09:30Z")
+      == CommandResult { ..printed(expected), stderr: warning("london", 2027) }
+  })
+}
+
 test "a ticket's name can't forge a line of the report" with scenarios {
   with_tool(() => {
     write_file("odd", "{header}\n\"A\rB\u{1b}[2J\",2027-03-25T14:00Z,open,tokyo,99999999h,")
