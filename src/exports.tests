@@ -64,6 +64,20 @@ pub fn is_on_after(toggles: [Toggle], action: Action) -> Bool {
   toggles[last].turns_on and not (action is :customer | :supplier and was_resolved)
 }
 
+pub fn is_on(history: History, action: Action, second: Int) -> Bool {
+  is_on_after(history.toggles.filter(toggle => toggle.at <= second), action)
+}
+
+pub fn grant_at(history: History, second: Int) -> Grant {
+  latest = history.amendments.last_where(change => change.at <= second and not change.is_extension)
+  latest?.grant else history.grant
+}
+
+pub fn is_away(history: History, second: Int) -> Bool {
+  name = grant_at(history, second).level?.calendar else return is_on(history, :region, second)
+  name == "away"
+}
+
 // Without odd seconds, events often fall together, or just as a calendar opens or closes.
 pub fn Delay.seconds(self, has_odd_seconds: Bool) -> Int {
   @ticks * tick_length + if has_odd_seconds { @odd } else { 0 }

@@ -3,7 +3,8 @@
 // none of the program's code.
 import random
 import ./exports {
-  Action, Grant, History, Sketch, TickOfDay, clock_text, moment_of, offset_text, tick_length,
+  Action, History, Sketch, TickOfDay, clock_text, grant_at, is_away, is_on, moment_of, offset_text,
+  tick_length,
 }
 import ./samples
 import ./ticket_file { Histories }
@@ -69,23 +70,9 @@ fn Region.local_text(self, second: Int) -> Text {
   exports.time_text(second, @offset(second / tick_length) * tick_length)
 }
 
-fn is_on(history: History, action: Action, second: Int) -> Bool {
-  exports.is_on_after(history.toggles.filter(toggle => toggle.at <= second), action)
-}
-
-fn grant_at(history: History, second: Int) -> Grant {
-  latest = history.amendments.last_where(change => change.at <= second and not change.is_extension)
-  latest?.grant else history.grant
-}
-
 fn allowance_at(history: History, second: Int) -> Int {
   extensions = history.amendments.filter(change => change.at <= second and change.is_extension)
   grant_at(history, second).length + extensions.sum(change => change.grant.length)
-}
-
-fn is_away(history: History, second: Int) -> Bool {
-  name = grant_at(history, second).level?.calendar else return is_on(history, :region, second)
-  name == "away"
 }
 
 fn next_tick(second: Int) -> Int { (second / tick_length + 1) * tick_length }
