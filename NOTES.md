@@ -87,4 +87,7 @@
   `extend` that's dated after the named second.
 - With `--due-within`, an `earlier` ticket whose deadline is `met` or "after the year 9999" comes
   after those in its group that show a moment.
+- For the warning that a calendar has run out, a holiday's year is the one that's written, and an
+  offset change's goes by universal time. A ticket on hold is unresolved, and one that's opened
+  later doesn't count. Warnings come before the report, and not at all if a file has a mistake.
 - Times are in the years 0 to 9999. A later deadline is shown as "after the year 9999".

@@ -74,6 +74,15 @@ Hours and holidays are local, on the 24-hour clock, and a whole day is `00:00-24
 needs some hours, and one `offset` with no `from`, which applies before the dated ones. The last
 offset lasts forever, so list clock changes and holidays as far ahead as your deadlines reach.
 
+If a calendar's latest holiday or offset change is in an earlier year than the named moment, and an
+unresolved ticket follows it at that moment, you get one line on standard error:
+
+    ticket-timer: warning: calendar `london` has no holiday or offset change after 2027
+
+The report and the exit code stay the same, and `--due-within` makes no difference. A moment's year
+goes by universal time, and a calendar with no dates never warns. **One date in a year is enough to
+silence the warning**, so it can't tell you that the rest of that year's dates are missing.
+
 Each span starts on the days that its line names. So a night shift with a break takes two lines,
 such as `hours mon-fri 22:00-02:00` and `hours tue-sat 03:00-06:00`.
 
@@ -186,6 +195,8 @@ Proved, for every calendar and history once they've been read:
   unresolved and due by the window's end. Each is listed once, with the same cells as in the full
   table. Unresolved tickets come first, each group is in order of deadline, and ties keep their
   order.
+- The calendars that are checked for having run out are just those that an unresolved ticket follows
+  at the named moment.
 
 Only tested:
 
@@ -199,6 +210,7 @@ Only tested:
   the Clock cell says the right thing.
 - Printing the table and the last line: how lengths are written, which columns appear, their layout,
   and that each count has the right label.
+- Finding a calendar's last year, comparing it with the named moment's, and printing the warning.
 - Counting the tickets that are not shown, or not yet opened.
 - The command line, the exit codes, and passing the files, the named moment and any window to the
   proved code. That includes giving the full table when there's no `--due-within`.

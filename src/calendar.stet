@@ -60,6 +60,12 @@ pub fn Calendar.is_open_at(self, instant: Instant) -> Bool {
     and not @holidays.any(day => day == local.floor_div(seconds_per_day))
 }
 
+// Returns the year of the latest holiday or offset change, or none if there are no dates.
+pub fn Calendar.last_year(self) -> time.Year? {
+  holiday_years = @holidays.map(day => time.Date.from_day_number(day).year)
+  (holiday_years + @offset_changes.map(change => times.year_of(change.from))).max()
+}
+
 // A span of time in which the offset doesn't change, and no holiday begins or ends.
 data Stretch { end: Instant, offset: time.Offset, is_holiday: Bool }
 

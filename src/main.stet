@@ -11,6 +11,7 @@ import ./report
 import ./ticket { Ticket }
 import ./ticket_file { Histories }
 import ./times { Instant, Seconds }
+import ./warning
 
 // Reports each support ticket's working time used, time left and deadline.
 data Options {
@@ -48,6 +49,12 @@ fn read_tickets(files: Files, defined: Definitions, now: Instant) -> List<Ticket
 fn report_on_files(options: Options, now: Instant, window: Seconds?) -> Text {
   defined = read_definitions(options.calendars)
   tickets = read_tickets(options.tickets, defined, now)
+
+  // These come first, so that they aren't lost if the report's reader goes away.
+  for message in warning.warnings(tickets, now) {
+    Log.line("ticket-timer: warning: {system.unquoted_line(message)}")
+  }
+
   report.report(tickets, now, shows_priorities: not defined.priorities.is_empty(), window: window)
 }
 

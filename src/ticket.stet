@@ -206,6 +206,20 @@ pub fn Ticket.allowances(self) -> List<TotalSeconds> {
   allowances
 }
 
+// This is much cheaper than reading the ticket's timer.
+pub fn Ticket.standing_at(self, now: Instant) -> Standing {
+  claim result.follows(self, @events_by(now))
+
+  var standing = Standing { own_calendar: @first_calendar, priority: @first_promise.priority }
+  for index, event in @events {
+    invariant standing.follows(self, @events[..index].filter(earlier => earlier.at <= now))
+
+    if event.at <= now { standing.apply(event.change) }
+  }
+
+  standing
+}
+
 // Where a ticket stands between two events.
 pub data Standing {
   own_calendar: Frozen<Calendar>,

@@ -44,6 +44,9 @@ pub fn instant_of(timestamp: time.Timestamp) -> Instant { timestamp.to_parts().0
 
 pub fn parse_instant(text: Str) -> Instant? { instant_of(try parse_timestamp(text)) }
 
+// Returns the year in universal time.
+pub fn year_of(instant: Instant) -> time.Year { time.date(Moment.from_seconds(instant)).year }
+
 pub fn format_instant(instant: Instant, offset: time.Offset) -> Text {
   time.Timestamp.of(Moment.from_seconds(instant)).format_with_offset(offset).replace("T", " ")
 }

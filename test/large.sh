@@ -34,6 +34,12 @@ grep LATE out > late
 grep -q '50,000 tickets, 50,000 late, 50,000 not shown' out
 grep LATE out | cmp - late
 
+# 100,000 unresolved tickets have outlived their 50 calendars, which get one warning each.
+sed 's/,2027-/,2100-/' many > outlived
+"$PROGRAM" -c calendars outlived --at 2100-03-01T00:00Z > out 2> err
+[ "$(wc -l < err)" = 50 ]
+[ "$(sort -u err | grep -c 'after 2099$')" = 50 ]
+
 # Each ticket is due a second before the one above it, and only the first is outside the window.
 awk -v header=$header 'BEGIN {
   print header

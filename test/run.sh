@@ -39,7 +39,16 @@ expect_text err 'tickets:1: expected `calendar NAME` first'
 expect_exit 2 "$PROGRAM" -c calendars missing
 expect_text err 'no such file or folder'
 
+# A warning goes to standard error, and leaves the report as it was.
+"$PROGRAM" -c calendars tickets --at 2000-01-01T01:00Z > report
+printf 'holiday 1999-12-25\n' | cat calendars - > expired
+expect_exit 0 "$PROGRAM" -c expired tickets --at 2000-01-01T01:00Z
+expect_text err '`desk` has no holiday or offset change after 1999'
+cmp out report
+
 if [ -c /dev/full ]; then
+  expect_exit 0 sh -c '"$PROGRAM" -c expired tickets --at 2000-01-01T01:00Z 2> /dev/full'
+  cmp out report
   expect_exit 3 sh -c '"$PROGRAM" -c calendars tickets > /dev/full'
   expect_text err 'the report is incomplete'
 fi
