@@ -680,6 +680,36 @@ test "a window has to be a length, and can't be a priority" with scenarios {
   })
 }
 
+const extension = "A,2027-03-01T09:30Z,extend,,1h,"
+
+test "an extension in a file that's named twice can't hide a late ticket" with scenarios {
+  message = "A already has this extension at e.csv:2, so is that file named twice?"
+  with_tool(() => {
+    _ = run_in_march("01T12:00", [header, "A,2027-03-01T09:00Z,open,london,1h,"])
+    write_file("e.csv", "{header}\n{extension}\n")
+    once = run_command("-c c.txt t.csv e.csv --at 2027-03-01T12:00Z")
+    expect once.stdout.ends_with("1 ticket, 1 late.\n")
+    expect run_command("-c c.txt t.csv e.csv e.csv --at 2027-03-01T12:00Z")
+      == CommandResult { exit_code: 1, stderr: "ticket-timer: e.csv:2: {message}\n" }
+  })
+}
+
+test "a repeated extension is a mistake, however it's written and whenever it is" with scenarios {
+  rows = """
+    A,2027-03-01T09:00Z,open,london,1h,
+    {extension}
+    A,2027-03-01T09:30Z,extend,,5m,
+    A,2027-03-01T10:30:00+01:00,extend,,60m,
+    """
+  moment = each("01T12:00", "01T09:15")
+  with_tool(() => {
+    expect run_in_march(moment, [header, rows]) == CommandResult {
+      exit_code: 1,
+      stderr: "ticket-timer: t.csv:5: A already has this extension at t.csv:3\n",
+    }
+  })
+}
+
 const london_until_2027 = """
   calendar london
     hours mon-fri 09:00-17:00
