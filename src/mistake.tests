@@ -1,6 +1,6 @@
 // Puts one mistake into good files, and expects its very line to be named.
 import random
-import ./exports { Record, Sketch }
+import ./exports { Delay, Record, Sketch }
 import ./samples { definitions_in }
 import ./ticket { Ticket }
 import ./ticket_file { Histories }
@@ -27,17 +27,21 @@ const good_tickets = """
   _,2027-03-30T09:00Z,extend,,2h,
   """
 
-fn place_of_mistake(calendar_bytes: [u8], ticket_files: [(Text, List<u8>)]) -> Place? {
+fn mistake_in(calendar_bytes: [u8], ticket_files: [(Text, List<u8>)]) -> Mistake? {
   var histories = Histories.new()
   {
     defined = definitions_in(calendar_bytes)
     for (name, contents) in ticket_files { histories.add_file(defined, name, contents) }
     _ = histories.tickets()
   } catch found {
-    return found.place
+    return found
   }
 
   none
+}
+
+fn place_of_mistake(calendar_bytes: [u8], ticket_files: [(Text, List<u8>)]) -> Place? {
+  mistake_in(calendar_bytes, ticket_files)?.place
 }
 
 expect place_of_mistake(good_calendars, [("t", copy good_tickets.bytes)]) is none
@@ -95,6 +99,11 @@ fn Slip.record(self, opening: Record) -> Record {
   }
 }
 
+fn home_and_away() -> Text {
+  hours = "hours mon 09:00-17:00\noffset +00:00"
+  "calendar home\n{hours}\ncalendar away\n{hours}\n{exports.priority_lines()}"
+}
+
 type Sketches = List<Sketch> where 1 <= it.size <= 4
 
 test "one wrong row among many is named by its file and line" (
@@ -113,9 +122,7 @@ test "one wrong row among many is named by its file and line" (
   files = exports.export_files(records, edit rng)
   places = files.flat_map(file => file.lines.map(line => Place { file: file.name, line }))
   contents = files.map(file => (file.name, file.text.bytes.replace("~", [0xe9])))
-  hours = "hours mon 09:00-17:00\noffset +00:00"
-  calendars = "calendar home\n{hours}\ncalendar away\n{hours}\n{exports.priority_lines()}"
-  found = place_of_mistake(calendars, contents)
+  found = place_of_mistake(home_and_away(), contents)
 
   // A byte that isn't UTF-8 is named by the line that it's on, even in a row of several lines.
   expected = if slip == :latin_1 {
@@ -126,6 +133,46 @@ test "one wrong row among many is named by its file and line" (
   }
 
   expect found == expected
+}
+
+type Difference = only_spelling | nanosecond | second | length | ticket
+
+test "of two extensions among many rows, the later read is refused just if they're the same" (
+  sketches: Sketches,
+  wait: Delay,
+  minutes: u8,
+  seed: u64,
+) {
+  var rng = random.new(seed)
+  histories = List.filled_by(sketches.size, n => sketches[n].history("T{n}", true, true))
+  var records = exports.mixed_records(histories, edit rng)
+  records.push(Record { id: "other", at: 0, event: "open", calendar: "home", allowance: "1h" })
+
+  // Each row's time is written in an offset of its own.
+  at = histories[0].opened + wait.seconds(true)
+  one = Record { id: "T0", at, fraction: ".5", event: "extend", allowance: "{minutes}m" }
+  same = Record { ..one, fraction: ".500", allowance: "0h{Int(minutes) * 60}s" }
+  difference = each(Difference.all)
+  another = match difference {
+    :only_spelling => same
+    :nanosecond => Record { ..same, fraction: ".500000001" }
+    :second => Record { ..same, at: at + 1 }
+    :length => Record { ..same, allowance: "{minutes}m1s" }
+    :ticket => Record { ..same, id: "other" }
+  }
+
+  for record in [one, another] { records.insert(rng.below(records.size + 1), record) }
+  files = exports.export_files(records, edit rng)
+  found = mistake_in(home_and_away(), files.map(file => (file.name, copy file.text.bytes)))
+  if difference != :only_spelling {
+    expect found is none
+    return
+  }
+
+  places = files.flat_map(file => file.lines.map(line => Place { file: file.name, line }))
+  rows = [one, another].filter_map(record => records.find(record)).sorted()
+  expect found
+    == places[rows[1]].mistake("T0 already has this extension at {places[rows[0]].describe()}")
 }
 
 // Unicode's line endings: LF, CR LF, CR, VT, FF, NEL, and the line and paragraph separators.

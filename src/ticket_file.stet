@@ -190,6 +190,11 @@ pub fn Histories.tickets(self) -> List<Ticket> {
     }
   }
 
+  // No extension is counted twice because its row was read twice.
+  claim if succeeds {
+    every _, rows in @rows { has_each_extension_once(in_time_order(rows)) }
+  }
+
   @rows.map((id, rows) => assemble(id, rows))
 }
 
@@ -252,6 +257,16 @@ spec fn can_follow(row: Row, earlier: [Row]) -> Bool {
 
 spec fn makes_sense(history: [Row]) -> Bool {
   every index, row in history { can_follow(row, history[..index]) }
+}
+
+spec fn has_each_extension_once(history: [Row]) -> Bool {
+  every index, row in history {
+    if row.entry is :change(:extend(_)) {
+      every other in history[..index] {
+        other.at.to_parts() != row.at.to_parts() or other.entry != row.entry
+      }
+    }
+  }
 }
 
 spec fn is_ticket_of(ticket: Ticket, id: Str, history: [Row]) -> Bool {
