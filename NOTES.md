@@ -34,6 +34,7 @@
 14. A ticket that `--due-within` lists has the same cells as in the full report.
 15. Without `--due-within`, the report is the full one: no deadline leaves a ticket out or moves its
     row.
+16. No extension is counted twice because its row was read twice.
 
 ## Other rules
 
@@ -50,8 +51,10 @@
 - Holds outlast a move. Holds, releases and moves are accepted while a ticket is resolved, and a
   hold that's placed then stops the clock after a reopening.
 - `allow` and `extend` are accepted while a ticket is on hold or resolved, and neither starts or
-  stops the clock. An `allow` may repeat what the ticket already has. Each `extend` row adds its
-  length, even if it repeats another, and their total has no limit.
+  stops the clock. An `allow` may repeat what the ticket already has. The total of its extensions has no
+  limit.
+- A repeated `extend` is a mistake even if its length is `0h`. Times are compared to the nanosecond,
+  so digits after the ninth don't tell two rows apart.
 - A malformed `priority` line, a repeated name and an unknown calendar are mistakes at that line,
   even if no ticket has the priority. An unknown priority, or any priority in an `extend`, is a
   mistake at its row.

@@ -121,6 +121,10 @@ reversed, with its header kept on top. Other columns are ignored.
 | `allow` | allowance | Replaces the ticket's priority and length. A plain length leaves it with no priority. |
 | `extend` | allowance | Adds a length, and never a priority. Extensions add up, and outlast any `allow`. |
 
+An `extend` with the same ticket, time and length as another is a mistake, in any file and however
+they're written, since it's probably one row that was read twice. The message names the row that was
+read later, and says where the other is. To give both, write one row with their sum.
+
 A cell in one of these six columns has to stay on one line, so that stray quotes can't hide rows in
 it. Other columns may span lines, as notes do, and stray quotes there can't be told from a note. If
 one starts a cell in such a column and another ends a later one, the rows between are read as part
@@ -164,8 +168,9 @@ Proved, for each ticket's rows once they've been read:
 - They're put in time order, with none lost or repeated. Among rows with the same time, an opening
   is first, and the others keep the order in which they were read.
 - They're accepted exactly when they begin with their only opening, resolutions and reopenings take
-  turns, no hold is for a reason that's still in force, and each release is the first since its
-  reason was last held. Otherwise the mistake names the earliest row that doesn't fit.
+  turns, no hold is for a reason that's still in force, each release is the first since its reason
+  was last held, and no two extensions have the same time and length. Otherwise the mistake names
+  the earliest row that doesn't fit.
 - The ticket has just the opening and the events that those rows give, with any fraction of a second
   dropped from their times.
 
@@ -202,6 +207,7 @@ Only tested:
 
 - Reading calendars, priorities and a row's cells, finding what a name stands for, and refusing
   mistakes in any of those with the right line number.
+- That the message for a repeated extension says where the other one is.
 - Refusing the other line breaks that could hide a row: one in a used column's heading or a blank
   row, and unusual ones, such as a lone CR.
 - Gathering each ticket's rows from the files, and listing tickets in the order of their first rows.

@@ -177,6 +177,12 @@ fn History.records(self, has_fractions: Bool) -> List<Record> {
   records
 }
 
+// Two extensions with the same second and length are a mistake, unless fractions tell them apart.
+fn History.needs_fractions(self) -> Bool {
+  extensions = @amendments.filter(amendment => amendment.is_extension)
+  extensions.any(one => extensions.count(other => other == one) > 1)
+}
+
 // Whether only the order of the rows can say which of the two happened first.
 fn Record.ties_with(self, other: Record) -> Bool {
   (@id, @at, @fraction, @event == "open")
@@ -186,7 +192,10 @@ fn Record.ties_with(self, other: Record) -> Bool {
 // Returns all the tickets' records in any order, except that those which tie keep theirs.
 pub fn mixed_records(histories: [History], edit rng: Rng) -> List<Record> {
   var left = List<Record>(), mixed = List<Record>()
-  for history in histories { left.append(history.records(rng.below(2) == 0)) }
+  for history in histories {
+    left.append(history.records(rng.below(2) == 0 or history.needs_fractions()))
+  }
+
   while not left.is_empty() {
     chosen = left[rng.below(left.size)]
     first = left.find_where(record => record.ties_with(chosen)) else panic("it ties with itself")

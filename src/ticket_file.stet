@@ -243,13 +243,20 @@ spec fn events_of(history: [Row]) -> [Event] {
   earlier + [Event { at: last.at.to_parts().0, change }]
 }
 
+spec fn is_extended_at(history: [Row], at: (Int, Int), length: Int) -> Bool {
+  any row in history {
+    row.at.to_parts() == at and row.entry is :change(:extend(added)) and added == length
+  }
+}
+
 spec fn can_follow(row: Row, earlier: [Row]) -> Bool {
   :change(change) = row.entry else return earlier.is_empty()
   events = events_of(earlier)
   not earlier.is_empty() and match change {
     :hold(reason) => not is_held_for(events, reason)
     :release(reason) => is_unreleased(events, reason)
-    :move(_) | :allow(_) | :extend(_) => true
+    :move(_) | :allow(_) => true
+    :extend(length) => not is_extended_at(earlier, row.at.to_parts(), length)
     :resolve => not is_resolved_after(events)
     :reopen => is_resolved_after(events)
   }
@@ -319,6 +326,7 @@ fn assemble(id: Str, rows: [Row]) -> Ticket {
   var standing = Standing { own_calendar: first_calendar, priority: first_promise.priority }
   var events = List<Event>()
   var ended = Set<Text>()  // The reasons of holds that a resolution ended, until they're released.
+  var extensions = Map<((Int, Int), Seconds), Place>()  // These go by their exact time and length.
   for index in 1..in_order.size {
     invariant makes_sense(in_order[..index]) and events == events_of(in_order[..index])
     invariant events.size == index - 1
@@ -327,10 +335,20 @@ fn assemble(id: Str, rows: [Row]) -> Ticket {
       is_unreleased(events, reason) == (standing.holds.has(reason) or ended.has(reason))
     }
 
+    invariant every at: (Int, Int), length: Seconds {
+      extensions.has((at, length)) == is_extended_at(in_order[..index], at, length)
+    }
+
     row = in_order[index]
     :change(change) =
       row.entry else fail row.place.mistake("{id} was already opened at {first.place.describe()}")
     if objection(standing, ended, change) is some(why) { fail row.place.mistake("{id} {why}") }
+    if change is :extend(length) {
+      key = (row.at.to_parts(), length)
+      if extensions.get(key) is some(other) { fail repeated_extension(id, row.place, other) }
+      extensions[key] = row.place
+    }
+
     if change is :resolve { ended.add_all(standing.holds) }
     if change is :release(reason) { ended.swap_remove(reason) }
     standing.apply(change)
@@ -338,6 +356,11 @@ fn assemble(id: Str, rows: [Row]) -> Ticket {
   }
 
   Ticket { id, opened: times.instant_of(first.at), first_calendar, first_promise, events }
+}
+
+fn repeated_extension(id: Str, place: Place, other: Place) -> Mistake {
+  hint = if place == other { ", so is that file named twice?" } else { "" }
+  place.mistake("{id} already has this extension at {other.describe()}{hint}")
 }
 
 // Says why a change makes no sense, which suggests that a row is missing, repeated or mistyped.

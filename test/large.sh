@@ -86,6 +86,17 @@ awk -v header=$header 'BEGIN {
 "$PROGRAM" -c calendars -c priorities changed --at 2027-01-04T09:00Z > out
 grep -q 'normal    13:53:20  1:03:20  earlier  2027-01-04 10:03:20Z  running' out
 
+# 200,000 extensions at the same moment all add up, until the first one is read again.
+awk -v header=$header 'BEGIN {
+  print header "\nextended,2027-01-04T09:00Z,open,c0,0h,"
+  for (id = 1; id <= 200000; id++) print "extended,2027-01-04T09:00Z,extend,," id "s,"
+}' > extended
+"$PROGRAM" -c calendars extended --at 2027-01-04T09:00Z > out
+grep -q '0:00:00  5555583:20:00  no' out
+sed -n '1p;3p' extended > overlap
+"$PROGRAM" -c calendars extended overlap 2> err && exit 1
+grep -q 'overlap:2: extended already has this extension at extended:3$' err
+
 printf '%s\nold,0000-01-01T00:00Z,open,always,87658199h59m59s,\n' $header > old
 "$PROGRAM" -c calendars old --at 9999-12-31T23:59:59Z > out
 grep -q '87658199:59:59  0:00:00  no    9999-12-31 23:59:59Z' out
