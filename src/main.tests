@@ -710,6 +710,19 @@ test "a repeated extension is a mistake, however it's written and whenever it is
   })
 }
 
+test "afternoon hours on the 12-hour clock aren't taken for night hours" with scenarios {
+  message = "`01:30-05:00` starts earlier than the span before it, so use the 24-hour clock, or give it a line of its own"
+  with_tool(() => {
+    write_file(
+      "c.txt",
+      "calendar london\n  hours mon-fri 09:00-12:30 01:30-05:00\n  offset +00:00\n",
+    )
+    write_file("t.csv", "{header}\nA,2027-03-01T09:00Z,open,london,4h,\n")
+    expect run_command("-c c.txt t.csv --at 2027-03-01T16:00Z")
+      == CommandResult { exit_code: 1, stderr: "ticket-timer: c.txt:2: {message}\n" }
+  })
+}
+
 const london_until_2027 = """
   calendar london
     hours mon-fri 09:00-17:00
