@@ -174,6 +174,33 @@ fn Hours.shifts(self) -> List<(Int, Int)> {
 }
 
 type WeekOfHours = List<Hours> where 1 <= it.size <= 3
+
+test "the first line with a span that starts before an earlier one is refused, and no other" (
+  lines: WeekOfHours,
+) {
+  found = complaint("calendar a\noffset +00:00\n{lines.map(hours => hours.line()).join("\n")}")
+  if lines.find_where(hours => not hours.spans.map(span => span.start).is_sorted()) is some(index) {
+    expect found.starts_with("c:{3 + index}: ") and found.contains("24-hour clock")
+  } else {
+    expect found == "accepted"
+  }
+}
+
+test "only the starts of a line's spans have to be in order" {
+  (spans, is_accepted) = each(
+    ("09:00-11:00 09:00-10:00", true),
+    ("09:00-17:00 10:00-11:00", true),
+    ("22:00-02:00 23:00-01:00", true),
+    ("09:00-05:00", true),
+    ("09:00-11:00 08:59-12:00", false),
+    ("09:00-10:00 13:00-14:00 11:00-12:00", false),
+    ("22:00-02:00 03:00-06:00", false),
+    ("22:00-24:00 00:00-06:00", false),
+  )
+  found = complaint("calendar a\noffset +00:00\nhours mon 23:00-24:00\nhours mon {spans}")
+  expect if is_accepted { found == "accepted" } else { found.starts_with("c:4: ") }
+}
+
 type Day = Int where -719_528 <= it <= 2_932_896  // the years 0 to 9999, in days since 1970
 
 test "a calendar reads back to the minute, and its offsets to the second" (
