@@ -77,10 +77,9 @@
 - Hours that run out at closing time have closing time as their deadline. The ticket isn't late
   until another working second is counted.
 - A holiday closes its local date, from midnight to midnight, whichever day a shift began on.
-- Each span of hours starts on the days that its line names, so `mon-fri 22:00-02:00 03:00-06:00` is
-  open early on Monday, and not from 03:00 on Saturday.
 - An hour that the clocks repeat counts twice if it's open, and one that they skip doesn't count.
-- Opening hours that overlap count once. A span that starts and ends at the same time is refused.
+- Opening hours that overlap count once, and a line's spans may have the same start. A span that
+  starts and ends at the same time is refused.
 - Reasons and the names of tickets, calendars and priorities are case-sensitive, and spaces around a
   cell are dropped. Column names, events and weekdays can be in any case.
 - In a calendar file, `#` always starts a comment, so a name can't contain one. Several spaces in a

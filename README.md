@@ -86,6 +86,11 @@ silence the warning**, so it can't tell you that the rest of that year's dates a
 Each span starts on the days that its line names. So a night shift with a break takes two lines,
 such as `hours mon-fri 22:00-02:00` and `hours tue-sat 03:00-06:00`.
 
+A span that starts earlier than the one before it on the same line is a mistake, which catches an
+afternoon on the 12-hour clock, as in `09:00-12:30 01:30-05:00`. Spans may overlap, and separate
+lines may be in any order. A span by itself can't be checked, so **a lone `09:00-05:00` is a shift
+of 20 hours**.
+
 ## Priorities
 
     priority normal 8h

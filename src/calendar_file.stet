@@ -126,9 +126,17 @@ fn Draft.add_line(edit self, words: [Str], place: Place) {
 fn Draft.add_hours(edit self, days: Str, spans: [Str], place: Place) {
   weekdays = parse_weekdays(days)
     else fail place.mistake("`{days}` isn't a list of days, such as mon-fri or sat,sun")
+  var previous_start = 0
   for span in spans {
     (start, minutes) = parse_span(span)
       else fail place.mistake("`{span}` isn't a span of hours, such as 09:00-17:00 or 00:00-24:00")
+    if start < previous_start {
+      fail place.mistake(
+        "`{span}` starts earlier than the span before it, so use the 24-hour clock, or give it a line of its own"
+      )
+    }
+
+    previous_start = start
     for day in weekdays {
       @shifts.push(Shift { start: day * minutes_per_day + start, minutes })
     }

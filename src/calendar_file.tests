@@ -161,6 +161,10 @@ fn Hours.line(self) -> Text {
   "hours {days.join(",")} {spans.join(" ")}"
 }
 
+fn Hours.in_order(self) -> Hours {
+  Hours { ..self, spans: @spans.sorted_by(span => span.start) }
+}
+
 // Returns each shift's start and length.
 fn Hours.shifts(self) -> List<(Int, Int)> {
   var shifts = List<(Int, Int)>()
@@ -210,7 +214,7 @@ test "a calendar reads back to the minute, and its offsets to the second" (
   changes: Map<Instant, time.Offset>,
   seed: u64,
 ) {
-  var lines = week_of_hours.map(hours => hours.line())
+  var lines = week_of_hours.map(hours => hours.in_order().line())
   lines.push("offset {offset_text(first_offset)}")
   for day in holidays {
     lines.push("holiday {time.date(Moment.from_seconds(day * 86_400))}")
