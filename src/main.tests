@@ -207,6 +207,33 @@ test "two stray quotes can't swallow a ticket" with scenarios {
   })
 }
 
+fn stray_quote(line: Int, noticed: Int) -> CommandResult {
+  message = "there's text after a cell's closing quote on line {noticed}, so look for a stray quote from here to there"
+  CommandResult { exit_code: 1, stderr: "ticket-timer: t.csv:{line}: {message}\n" }
+}
+
+test "a stray quote in the header isn't blamed on a good row" with scenarios {
+  text = """
+    ticket,time,event,calendar,allowance,"reason
+    A,2027-03-01T09:00Z,open,london,2h,
+    A,2027-03-01T10:00Z,hold,,,"parts, supplier"
+    """
+  with_tool(() => {
+    expect run_in_march("01T12:00", [text]) == stray_quote(1, noticed: 3)
+  })
+}
+
+test "a stray quote in a note isn't blamed on a good row" with scenarios {
+  first = "A,2027-03-01T09:00Z,open,london,8h,,\"see"
+  good_rows = each(1, 497)
+  between = List.filled_by(good_rows, n => "B{n},2027-03-01T09:00Z,open,london,1h,,").join("\n")
+  last = "C,2027-03-01T09:00Z,open,london,8h,,\"a, b\""
+  with_tool(() => {
+    expect run_in_march("01T12:00", ["{header},note", first, between, last])
+      == stray_quote(2, noticed: 3 + good_rows)
+  })
+}
+
 test "a note may span lines, and a reason may be quoted" with scenarios {
   rows = """
     A,2027-03-01T09:00Z,open,london,8h,,"Printer is down.
