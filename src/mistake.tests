@@ -1,4 +1,5 @@
 // Puts one mistake into good files, and expects its very line to be named.
+import csv
 import random
 import ./exports { Delay, Record, Sketch }
 import ./samples { definitions_in }
@@ -255,6 +256,52 @@ test "a stray quote is named by its own row, though a later quote is what breaks
   lines[second] = around_cell(lines[second], each(0..6), "\"", "\"")
   expect place_of_mistake(good_calendars, [("t", lines.join("\n").into_bytes())])
     == Place { file: "t", line: 1 + first }
+}
+
+// Returns the line on which the last row begins. Only a line break outside quotes ends a row.
+fn last_row_line(text: Str) -> Int {
+  var begins = 1, quotes = 0
+  for index, line in text.split('\n').list() {
+    if quotes % 2 == 0 { begins = index + 1 }
+    quotes += line.count("\"")
+  }
+
+  begins
+}
+
+test "one quote too many, anywhere, is named by the line on which its row begins" (
+  sketch: Sketch,
+  seed: u64,
+) {
+  var rng = random.new(seed)
+  records = exports.mixed_records([sketch.history("T", true, true)], edit rng)
+  defined = definitions_in(home_and_away())
+  for file in exports.export_files(records, edit rng) {
+    for _ in 0..10 {
+      before = file.text.first_bytes(rng.below(file.text.size + 1))
+      after = file.text[before.size..]
+
+      // Inside a CR LF, it makes a lone CR. At the end of a note's line, it's a good closing quote.
+      if before.ends_with("\r") or after.trim_chars("\"").starts_with("\nthree") { continue }
+
+      text = "{before}\"{after}"
+      var histories = Histories.new()
+      histories.add_file(defined, "t", text) catch found {
+        expect found.place.line == last_row_line(before)
+
+        // Unless a used cell is plainly at fault, the message also says where reading stopped.
+        _ = csv.rows(text, ',') catch stop {
+          if stop.line > found.place.line and not found.message.contains("cell runs over") {
+            expect found.message.contains("line {stop.line},")
+          }
+        }
+
+        continue
+      }
+
+      panic("it was accepted")
+    }
+  }
 }
 
 test "a line break at the edge of a used cell is refused, even in the header or a blank row" {
