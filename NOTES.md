@@ -35,6 +35,7 @@
 15. Without `--due-within`, the report is the full one: no deadline leaves a ticket out or moves its
     row.
 16. No extension is counted twice because its row was read twice.
+17. A mistake of quoting names the line on which its row, or the header, begins.
 
 ## Other rules
 
@@ -68,6 +69,8 @@
   unless its column is used and it also has enough commas to hide a row.
 - A cell in one of the six used columns can't run over more than one line, even at its edge, in the
   header or in a blank row. The mistake names the line on which its row begins.
+- A lone CR outside quotes isn't a mistake of quoting, so it's named by its own line. If its row
+  begins earlier, the message says where.
 - Events at the named second have happened. Tickets that are opened later are left out of the table,
   and counted in the last line.
 - Events with the same time apply in the order of the files and their rows, but an opening is first.

@@ -135,6 +135,10 @@ it. Other columns may span lines, as notes do, and stray quotes there can't be t
 one starts a cell in such a column and another ends a later one, the rows between are read as part
 of the note, and **are missing from the report with no warning**.
 
+A mistake of quoting is named by the line on which its row, or the header, begins. If it only shows
+further down, the message mentions that line too. But a quote that ends a line of the last column's
+note ends the row, so if the note goes on, its next line is the one that's named.
+
 ## An escalation
 
 This ticket uses an hour on Friday. On Saturday it becomes urgent, which allows 4 hours in all and

@@ -60,13 +60,25 @@ pub fn Histories.add_file(edit self, defined: Definitions, file: Str, contents: 
       @rows.get_or_insert(id, []).push(row)
     }
   } catch csv.ParseError(e) {
-    // A stray quote's cell runs on to the next quote, which may be in a good row far below.
-    if e.line > reader.line {
-      refuse_hidden_rows(names, reader.row, Place { file, line: reader.line })
-    }
-
-    fail Place { file, line: e.line }.mistake("{e.kind.message()}")
+    place = Place { file, line: reader.line }
+    if e.line > place.line { refuse_hidden_rows(names, reader.row, place) }
+    fail csv_mistake(e, place)
   }
+}
+
+// A stray quote's cell runs on to the next quote, which may be in a good row far below. So the
+// mistake is where the row begins, and not where the reader stopped.
+fn csv_mistake(error: csv.ParseError, row: Place) -> Mistake {
+  what = "{error.kind.message()}"
+  if error.line == row.line { return row.mistake(what) }
+
+  // A lone CR is a mistake on its own line, with or without a stray quote.
+  if error.kind == :bare_cr {
+    stop = Place { ..row, line: error.line }
+    return stop.mistake("{what}, in the row that begins on line {row.line}")
+  }
+
+  row.mistake("{what} on line {error.line}, so look for a stray quote from here to there")
 }
 
 // Returns the columns' names, in lower case. Each one that's used has to be there just once.

@@ -109,8 +109,17 @@ test "blank lines and line breaks in a cell count toward a mistake's line" {
   expect complaint("{before}\nB,2027-01-05T09:00Z,reopen,,,,")
     == "t:8: B hasn't been opened by then"
   expect complaint("{before}\nA,\"\n{opening}\n") == "t:8: a quote isn't closed"
-  expect complaint("{header},note\n{opening},\"two\nlines\"!")
-    == "t:3: there's text after a cell's closing quote"
+}
+
+test "a mistake of quoting is at its row's first line, and a lone CR is at its own" {
+  advice = "on line 3, so look for a stray quote from here to there"
+  (rest, expected) = each(
+    ("!,", "t:2: there's text after a cell's closing quote {advice}"),
+    (",24\"", "t:2: an unquoted cell contains a quote {advice}"),
+    (",\"see\n", "t:2: a quote isn't closed {advice}"),
+    (",a\rb", "t:3: a CR isn't followed by an LF, in the row that begins on line 2"),
+  )
+  expect complaint("{header},note,note\n{opening},\"two\nlines\"{rest}") == expected
 }
 
 test "each event takes just its own cells" {
