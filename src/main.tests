@@ -480,6 +480,17 @@ test "a priority's calendar has to be defined" with scenarios {
   })
 }
 
+test "a priority can't be named `-`, which the report shows for none" with scenarios {
+  calendars = "calendar london\n  hours mon-fri 09:00-17:00\n  offset +00:00\npriority - 2h\n"
+  message = "`-` is what the report shows for no priority, so it can't be a priority's name"
+  with_tool(() => {
+    write_file("c.txt", calendars)
+    write_file("t.csv", "{header}\nA,2027-03-01T09:00Z,open,london,2h,\n")
+    expect run_command("-c c.txt t.csv --at 2027-03-01T12:00Z")
+      == CommandResult { exit_code: 1, stderr: "ticket-timer: c.txt:4: {message}\n" }
+  })
+}
+
 const three_desks = """
   calendar london
     hours mon-fri 09:00-17:00
