@@ -2,6 +2,7 @@
 import unicode
 import ./calendar { Calendar }
 import ./due
+import ./promise { no_priority }
 import ./ticket { Standing, Ticket }
 import ./timer { Deadline, Reading }
 import ./times { Instant, Seconds, format_length }
@@ -125,7 +126,7 @@ fn cells(id: Str, reading: Reading, now: Instant) -> List<Text> {
   [
     id,
     reading.standing.calendar().name,
-    reading.standing.priority?.name else "-",
+    reading.standing.priority?.name else no_priority,
     format_length(reading.used),
     if reading.left < 0 { "-{format_length(-reading.left)}" } else { format_length(reading.left) },
     if reading.is_late { "LATE" } else if reading.was_late { "earlier" } else { "no" },
@@ -163,6 +164,13 @@ pub proof fn late_stays_marked(ticket: Ticket, past: Instant, now: Instant) {
     cells(ticket.id, timer.read_timer(ticket, now), now)
       is [_, _, _, _, _, "LATE" | "earlier", _, _]
   }
+}
+
+// A ticket that has a priority never looks like one that has none.
+pub proof fn dash_means_no_priority(ticket: Ticket, now: Instant) {
+  require ticket.opened <= now
+  claim (cells(ticket.id, timer.read_timer(ticket, now), now) is [_, _, "-", _, _, _, _, _])
+    == (ticket.priority_at(now) is none)
 }
 
 // A listed ticket has the same cells as in the full report.
