@@ -97,8 +97,8 @@ of 20 hours**.
     priority urgent 4h on always
 
 These lines may stand anywhere in any calendar file. A name is one case-sensitive word that isn't a
-length. If any priority is defined, the report has a Priority column, with `-` for a ticket that has
-none.
+length or a lone `-`. If any priority is defined, the report has a Priority column, with `-` for a
+ticket that has none.
 
 While a ticket's priority has `on`, its clock follows that calendar, and the Calendar column shows
 it. The clock goes back to the ticket's own calendar, from `open` or the latest `move`, when its
@@ -199,7 +199,7 @@ Proved, for every calendar and history once they've been read:
   past. One that's still ahead comes true if nothing more happens to the ticket. During a hold, it's
   when the time left would run out, counting from the named moment.
 - The full table has one row for each ticket that has been opened by the named moment, with the
-  right Ticket, Calendar, Priority, Used and Left.
+  right Ticket, Calendar, Priority, Used and Left. Priority is `-` only if the ticket has none.
 - A row says `LATE` exactly when its ticket is late, and `earlier` exactly when it isn't, but was at
   some earlier second. Both kinds are counted correctly.
 - Once a ticket's row says `LATE`, it says `LATE` or `earlier` for every later moment, **given the

@@ -2,7 +2,7 @@
 import time
 import ./calendar { Calendar, OffsetChange }
 import ./mistake { Place }
-import ./promise { Priority, Promise }
+import ./promise { Priority, PriorityName, Promise }
 import ./times { Instant, Seconds }
 import ./week { Shift, ShiftLength, Week, minutes_per_day }
 
@@ -12,7 +12,7 @@ pub data Definitions { calendars: Map<Text, Frozen<Calendar>>, priorities: Map<T
 // The files that have been read. A priority may name a calendar from one that's still to come.
 pub type CalendarFiles {
   calendars: Map<Text, Frozen<Calendar>>,
-  priority_lines: Map<Text, PriorityLine>,
+  priority_lines: Map<PriorityName, PriorityLine>,
 }
 
 type PriorityLine { place: Place, length: Seconds, calendar_name: Text? }
@@ -73,7 +73,9 @@ fn CalendarFiles.add_priority(edit self, words: [Str], place: Place) {
     else => fail place.mistake("expected `priority NAME 4h` or `priority NAME 4h on CALENDAR`")
   }
 
-  name = words[1]
+  name = PriorityName.of(words[1]) else fail place.mistake(
+    "`{words[1]}` is what the report shows for no priority, so it can't be a priority's name"
+  )
   if times.parse_length(name) is not none {
     fail place.mistake("`{name}` is a length, so it can't be a priority's name")
   }

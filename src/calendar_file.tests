@@ -97,8 +97,8 @@ test "a priority may stand on any line of any file, and belongs to no calendar" 
   expect read.definitions() == Definitions { calendars, priorities }
 }
 
-test "a priority's name is any word that isn't a length" {
-  name = each("1", "2d", "8H", "on", "calendar", "priority", "dringend!")
+test "a priority's name is any word that isn't a length or a lone dash" {
+  name = each("1", "2d", "8H", "on", "calendar", "priority", "dringend!", "p-1", "-1", "--")
   expect definitions_in("priority {name} 0s").priorities.keys() == [name]
 }
 

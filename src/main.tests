@@ -761,6 +761,37 @@ test "afternoon hours on the 12-hour clock aren't taken for night hours" with sc
   })
 }
 
+test "files that only come close to a mistake give their report" with scenarios {
+  calendars = """
+    calendar london
+      hours mon-fri 13:30-17:00
+      hours mon-fri 09:00-11:00 09:00-10:00 10:30-12:30
+      offset +00:00
+    priority p-1 1h
+    """
+  rows = """
+    A,2027-03-01T09:00Z,open,london,p-1,
+    A,2027-03-01T09:30Z,extend,,1h,
+    A,2027-03-01T09:30Z,extend,,30m,
+    A,2027-03-01T09:30:00.5Z,extend,,1h,
+    B,2027-03-01T09:00Z,open,london,2h,
+    B,2027-03-01T09:30Z,extend,,1h,
+    B,2027-03-01T09:30:01Z,extend,,1h,
+    """
+  expected = """
+    Ticket  Calendar  Priority     Used     Left  Late  Deadline              Clock
+    A       london    p-1       3:00:00  0:30:00  no    2027-03-01 12:30:00Z  running
+    B       london    -         3:00:00  1:00:00  no    2027-03-01 14:00:00Z  running
+
+    At 2027-03-01 12:00:00Z: 2 tickets, 0 late.
+    """
+  with_tool(() => {
+    write_file("c.txt", calendars)
+    write_file("t.csv", "{header}\n{rows}\n")
+    expect run_command("-c c.txt t.csv --at 2027-03-01T12:00Z") == printed(expected)
+  })
+}
+
 const london_until_2027 = """
   calendar london
     hours mon-fri 09:00-17:00
