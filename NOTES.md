@@ -2,11 +2,7 @@
 
 ## Open questions
 
-- Should `--due-within` leave out a ticket that's marked `earlier`? The request for it leaves out
-  every ticket that's resolved within its allowance or due after the window, and doesn't mention
-  `earlier`. But then an extension would take a `LATE` ticket out of the report, against rule 11.
-  The rule comes first, so such a ticket is always listed. To leave it out, limit rule 11 to the
-  full report.
+None.
 
 ## Rules that must always hold
 

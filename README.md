@@ -104,6 +104,9 @@ While a ticket's priority has `on`, its clock follows that calendar, and the Cal
 it. The clock goes back to the ticket's own calendar, from `open` or the latest `move`, when its
 priority no longer names one.
 
+When a promise changes, give it a new priority's name, such as `normal-2028`, and keep the old line.
+Editing a priority changes every ticket that ever had it, and can erase a missed deadline.
+
 ## Ticket histories
 
 These are CSV files. Rows can be in any order, except that a ticket's events with the same time have
@@ -114,6 +117,9 @@ reversed, with its header kept on top. Other columns are ignored.
     T-9,2027-03-24T09:00Z,open,london,7h30m,
     T-9,2027-03-24T10:00Z,hold,,,customer
     T-9,2027-03-24T12:00Z,release,,,customer
+
+Write an export under another name, and rename it into place once it's finished. One that's still
+being written can pass for a whole file, and give a report with tickets missing.
 
 | Event | Fills in | Meaning |
 |-|-|-|

@@ -107,3 +107,9 @@ These are as well as the seven above, and A is as it is there.
 11. **Hours on the 12-hour clock are taken for night hours.** With `09:00-12:30 01:30-05:00`, a `4h`
     ticket says `no` at 16:00, and is due at 02:00. With `13:30-17:00`, it's two hours late.
     README.md asks for the 24-hour clock. Should a line whose spans are out of order get a warning?
+
+## The owner's answers
+
+The bug is fixed. Questions 3, 8 and 11 led to the mistakes that README.md describes, and 6 to the
+warning. For 1, a ticket that's marked `earlier` is always listed. The others change no behavior,
+and README.md has advice for 4 and 9.
