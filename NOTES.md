@@ -48,8 +48,8 @@ None.
 - Holds outlast a move. Holds, releases and moves are accepted while a ticket is resolved, and a
   hold that's placed then stops the clock after a reopening.
 - `allow` and `extend` are accepted while a ticket is on hold or resolved, and neither starts or
-  stops the clock. An `allow` may repeat what the ticket already has. The total of its extensions has no
-  limit.
+  stops the clock. An `allow` may repeat what the ticket already has. The total of its extensions
+  has no limit.
 - A repeated `extend` is a mistake even if its length is `0h`. Times are compared to the nanosecond,
   so digits after the ninth don't tell two rows apart.
 - A malformed `priority` line, a repeated name and an unknown calendar are mistakes at that line,
