@@ -143,7 +143,7 @@ fn expected_row(
 }
 
 fn is_left_out(row: ExpectedRow, window_end: Int) -> Bool {
-  if row.late == "earlier" { return false }  // Rule 11 in NOTES.md
+  if row.late == "earlier" { return false }  // Rule 10 in NOTES.md
   (row.is_resolved and row.late != "LATE") or (row.due is some(second) and second > window_end)
 }
 
