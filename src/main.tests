@@ -9,11 +9,75 @@ const example_calendars: [u8] = embed "../examples/calendars.txt"
 const example_tickets: [u8] = embed "../examples/tickets.csv"
 const example_priorities: [u8] = embed "../examples/priorities.txt"
 const example_escalation: [u8] = embed "../examples/escalation.csv"
+
+const example_files: [(Str, [u8])] = [
+  ("calendars", example_calendars),
+  ("tickets", example_tickets),
+]
+
 const header = "ticket,time,event,calendar,allowance,reason"
 
-fn with_tool(scene: fn()) {
-  files = [("calendars", example_calendars), ("tickets", example_tickets)]
-  scenarios.run(main, autostart: false, files: files, scene)
+const london = """
+  calendar london
+    hours mon-fri 09:00-17:00
+    offset +00:00
+  """
+
+const desks = """
+  {london}
+  calendar tokyo
+    hours mon-fri 09:00-18:00
+    offset +09:00
+  calendar boston
+    hours mon-fri 09:00-17:00
+    offset -05:00
+  calendar always
+    hours mon-sun 00:00-24:00
+    offset +00:00
+  """
+
+const priority_lines = """
+  priority low 24h
+  priority normal 8h
+  priority high 2h
+  priority urgent 4h on always
+  """
+
+// Runs main on a new machine. It has these files, and the examples as `calendars` and `tickets`.
+fn run_tool(arguments: Str, files: [(Str, [u8])] = []) -> CommandResult {
+  var outcome = CommandResult {}
+  scenarios.run(main, autostart: false, files: example_files, () => {
+    for (name, contents) in files { write_file(name, contents) }
+    outcome = run_command(arguments)
+  })
+
+  outcome
+}
+
+// Reports on the rows, which are in t.csv, with the calendars in c.txt. Any priorities are in a
+// file of their own, which is read first.
+fn run_report(
+  at: Str,
+  rows: Str,
+  calendars: Str = london,
+  priorities: Str = "",
+  columns: Str = header,
+  due_within: Str? = none,
+) -> CommandResult {
+  first = if priorities.is_empty() { "" } else { "-c p.txt " }
+  window = if due_within is some(length) { " --due-within {length}" } else { "" }
+  run_tool("{first}-c c.txt t.csv --at {at}{window}", [
+    ("p.txt", priorities),
+    ("c.txt", "{calendars}\n"),
+    ("t.csv", "{columns}\n{rows}\n"),
+  ])
+}
+
+fn printed(report_text: Str) -> CommandResult { CommandResult { stdout: "{report_text}\n" } }
+
+// A run that stops at a mistake in a file.
+fn refused(message: Str) -> CommandResult {
+  CommandResult { exit_code: 1, stderr: "ticket-timer: {message}\n" }
 }
 
 test "the README's example" with scenarios {
@@ -26,12 +90,8 @@ test "the README's example" with scenarios {
     T-5     tokyo     4:00:00   0:30:00  no    met                                       resolved
 
     At 2027-03-25 15:00:00Z: 5 tickets, 1 late.
-
     """
-  with_tool(() => {
-    expect run_command("-c calendars tickets --at 2027-03-25T15:00Z")
-      == CommandResult { stdout: expected }
-  })
+  expect run_tool("-c calendars tickets --at 2027-03-25T15:00Z") == printed(expected)
 }
 
 test "the README's handover" with scenarios {
@@ -42,10 +102,8 @@ test "the README's handover" with scenarios {
 
     At 2027-03-25 15:00:00Z: 2 tickets, 1 late, 3 not shown.
     """
-  with_tool(() => {
-    expect run_command("-c calendars tickets --at 2027-03-25T15:00Z --due-within 16h")
-      == printed(expected)
-  })
+  expect run_tool("-c calendars tickets --at 2027-03-25T15:00Z --due-within 16h")
+    == printed(expected)
 }
 
 test "the README's escalation" with scenarios {
@@ -55,57 +113,41 @@ test "the README's escalation" with scenarios {
 
     At 2027-03-20 14:30:00Z: 1 ticket, 0 late, 1 late earlier.
     """
-  with_tool(() => {
-    write_file("priorities", example_priorities)
-    write_file("escalation", example_escalation)
-    expect run_command("-c calendars -c priorities escalation --at 2027-03-20T14:30Z")
-      == printed(expected)
-  })
+  files = [("priorities", example_priorities), ("escalation", example_escalation)]
+  expect run_tool("-c calendars -c priorities escalation --at 2027-03-20T14:30Z", files)
+    == printed(expected)
 }
 
 test "a ticket is listed from the second at which it's opened" with scenarios {
-  with_tool(() => {
-    before = run_command("-c calendars tickets --at 2027-03-22T23:59:59Z").stdout
-    expect before.ends_with(": 0 tickets, 0 late, and 5 more not yet opened.\n")
-    after = run_command("-c calendars tickets --at 2027-03-23T00:00:00Z").stdout
-    expect after.ends_with(": 1 ticket, 0 late, and 4 more not yet opened.\n")
-  })
+  before = run_tool("-c calendars tickets --at 2027-03-22T23:59:59Z").stdout
+  expect before.ends_with(": 0 tickets, 0 late, and 5 more not yet opened.\n")
+  after = run_tool("-c calendars tickets --at 2027-03-23T00:00:00Z").stdout
+  expect after.ends_with(": 1 ticket, 0 late, and 4 more not yet opened.\n")
 }
 
 test "several files of each kind are read together" with scenarios {
-  with_tool(() => {
-    write_file("always", "calendar always\nhours mon-sun 00:00-24:00\noffset -05:00")
-    write_file("more", "{header}\nT-1,2027-03-25T14:00Z,move,always,,")
-    output = run_command("-c calendars -c always more tickets --at 2027-03-25T15:00Z").stdout
-    expect output.lines()[1].words().list()
-      == ["T-1", "always", "2:00:00", "6:00:00", "no", "2027-03-25", "16:00:00-05:00", "running"]
-  })
+  always = "calendar always\nhours mon-sun 00:00-24:00\noffset -05:00"
+  more = "{header}\nT-1,2027-03-25T14:00Z,move,always,,"
+  output = run_tool("-c calendars -c always more tickets --at 2027-03-25T15:00Z", [
+    ("always", always),
+    ("more", more),
+  ]).stdout
+  expect output.lines()[1].words().list()
+    == ["T-1", "always", "2:00:00", "6:00:00", "no", "2027-03-25", "16:00:00-05:00", "running"]
 }
 
 test "events at the same time apply in the order of the files" with scenarios {
-  with_tool(() => {
-    for name in ["london", "tokyo"] {
-      write_file(name, "{header}\nT-1,2027-03-25T14:00Z,move,{name},,")
-    }
-
-    for (first, last) in [("london", "tokyo"), ("tokyo", "london")] {
-      output = run_command("-c calendars tickets {first} {last} --at 2027-03-25T15:00Z").stdout
-      expect output.lines()[1].words().get(1) == last
-    }
-  })
+  files: [(Str, [u8])] = [
+    ("london", "{header}\nT-1,2027-03-25T14:00Z,move,london,,"),
+    ("tokyo", "{header}\nT-1,2027-03-25T14:00Z,move,tokyo,,"),
+  ]
+  for (first, last) in [("london", "tokyo"), ("tokyo", "london")] {
+    output = run_tool("-c calendars tickets {first} {last} --at 2027-03-25T15:00Z", files).stdout
+    expect output.lines()[1].words().get(1) == last
+  }
 }
-
-// Reports on these lines for a day and an hour in March, with a desk that's open from 9 to 5.
-fn run_in_march(day_and_time: Str, lines: [Str]) -> CommandResult {
-  write_file("c.txt", "calendar london\n  hours mon-fri 09:00-17:00\n  offset +00:00\n")
-  write_file("t.csv", "{lines.join("\n")}\n")
-  run_command("-c c.txt t.csv --at 2027-03-{day_and_time}Z")
-}
-
-fn printed(report_text: Str) -> CommandResult { CommandResult { stdout: "{report_text}\n" } }
 
 const reopened = """
-  ticket,time,event,calendar,allowance,reason
   A,2027-03-01T09:00Z,open,london,8h,
   A,2027-03-01T10:00Z,hold,,,customer
   A,2027-03-04T10:00Z,resolve,,,
@@ -119,9 +161,7 @@ test "a ticket that was resolved on hold runs once it's reopened, and can be lat
 
     At 2027-03-08 12:00:00Z: 1 ticket, 1 late.
     """
-  with_tool(() => {
-    expect run_in_march("08T12:00", [reopened]) == printed(expected)
-  })
+  expect run_report("2027-03-08T12:00Z", reopened) == printed(expected)
 }
 
 test "a reopened ticket can be held for the same reason, and then released once" with scenarios {
@@ -133,13 +173,9 @@ test "a reopened ticket can be held for the same reason, and then released once"
 
     At 2027-03-08 12:00:00Z: 1 ticket, 0 late.
     """
-  with_tool(() => {
-    expect run_in_march("08T12:00", [reopened, hold]) == printed(expected)
-    expect run_in_march("08T12:00", [reopened, hold, releases]) == CommandResult {
-      exit_code: 1,
-      stderr: "ticket-timer: t.csv:8: A isn't on hold for `customer`\n",
-    }
-  })
+  expect run_report("2027-03-08T12:00Z", "{reopened}\n{hold}") == printed(expected)
+  expect run_report("2027-03-08T12:00Z", "{reopened}\n{hold}\n{releases}")
+    == refused("t.csv:8: A isn't on hold for `customer`")
 }
 
 test "a release that's recorded after the resolution changes nothing" with scenarios {
@@ -159,9 +195,7 @@ test "a release that's recorded after the resolution changes nothing" with scena
 
     At 2027-03-01 16:00:00Z: 1 ticket, 0 late.
     """
-  with_tool(() => {
-    expect run_in_march("01T16:00", [header, rows]) == printed(expected)
-  })
+  expect run_report("2027-03-01T16:00Z", rows) == printed(expected)
 }
 
 test "the order of the rows says whether a resolution ends a hold at the same time" with scenarios {
@@ -182,9 +216,7 @@ test "the order of the rows says whether a resolution ends a hold at the same ti
 
     At 2027-03-01 16:00:00Z: 2 tickets, 0 late.
     """
-  with_tool(() => {
-    expect run_in_march("01T16:00", [header, rows]) == printed(expected)
-  })
+  expect run_report("2027-03-01T16:00Z", rows) == printed(expected)
 }
 
 test "two stray quotes can't swallow a ticket" with scenarios {
@@ -201,26 +233,21 @@ test "two stray quotes can't swallow a ticket" with scenarios {
     """
   (rows, line, column) = each((in_reason, 3, "reason"), (in_ticket, 2, "ticket"))
   message = "the `{column}` cell runs over more than one line, so look for a stray quote"
-  with_tool(() => {
-    expect run_in_march("01T16:00", [header, rows])
-      == CommandResult { exit_code: 1, stderr: "ticket-timer: t.csv:{line}: {message}\n" }
-  })
+  expect run_report("2027-03-01T16:00Z", rows) == refused("t.csv:{line}: {message}")
 }
 
 fn stray_quote(line: Int, noticed: Int) -> CommandResult {
   message = "there's text after a cell's closing quote on line {noticed}, so look for a stray quote from here to there"
-  CommandResult { exit_code: 1, stderr: "ticket-timer: t.csv:{line}: {message}\n" }
+  refused("t.csv:{line}: {message}")
 }
 
 test "a stray quote in the header isn't blamed on a good row" with scenarios {
-  text = """
-    ticket,time,event,calendar,allowance,"reason
+  columns = `ticket,time,event,calendar,allowance,"reason`
+  rows = """
     A,2027-03-01T09:00Z,open,london,2h,
     A,2027-03-01T10:00Z,hold,,,"parts, supplier"
     """
-  with_tool(() => {
-    expect run_in_march("01T12:00", [text]) == stray_quote(1, noticed: 3)
-  })
+  expect run_report("2027-03-01T12:00Z", rows, columns: columns) == stray_quote(1, noticed: 3)
 }
 
 test "a stray quote in a note isn't blamed on a good row" with scenarios {
@@ -228,10 +255,8 @@ test "a stray quote in a note isn't blamed on a good row" with scenarios {
   good_rows = each(1, 497)
   between = List.filled_by(good_rows, n => "B{n},2027-03-01T09:00Z,open,london,1h,,").join("\n")
   last = "C,2027-03-01T09:00Z,open,london,8h,,\"a, b\""
-  with_tool(() => {
-    expect run_in_march("01T12:00", ["{header},note", first, between, last])
-      == stray_quote(2, noticed: 3 + good_rows)
-  })
+  expect run_report("2027-03-01T12:00Z", "{first}\n{between}\n{last}", columns: "{header},note")
+    == stray_quote(2, noticed: 3 + good_rows)
 }
 
 test "a note may span lines, and a reason may be quoted" with scenarios {
@@ -246,34 +271,7 @@ test "a note may span lines, and a reason may be quoted" with scenarios {
 
     At 2027-03-01 16:00:00Z: 1 ticket, 0 late.
     """
-  with_tool(() => {
-    expect run_in_march("01T16:00", ["{header},note", rows]) == printed(expected)
-  })
-}
-
-// The priorities are in a file of their own, which comes before the calendars.
-fn run_with_priorities(day_and_time: Str, lines: [Str]) -> CommandResult {
-  priorities = """
-    priority low 24h
-    priority normal 8h
-    priority high 2h
-    priority urgent 4h on always
-    """
-  calendars = """
-    calendar london
-      hours mon-fri 09:00-17:00
-      offset +00:00
-    calendar tokyo
-      hours mon-fri 09:00-18:00
-      offset +09:00
-    calendar always
-      hours mon-sun 00:00-24:00
-      offset +00:00
-    """
-  write_file("p.txt", priorities)
-  write_file("c.txt", calendars)
-  write_file("t.csv", "{lines.join("\n")}\n")
-  run_command("-c p.txt -c c.txt t.csv --at 2027-03-{day_and_time}Z")
+  expect run_report("2027-03-01T16:00Z", rows, columns: "{header},note") == printed(expected)
 }
 
 test "a priority gives its length and calendar, and a `priority` column doesn't" with scenarios {
@@ -291,16 +289,14 @@ test "a priority gives its length and calendar, and a `priority` column doesn't"
 
     At 2027-03-05 19:00:00Z: 3 tickets, 0 late.
     """
-  with_tool(() => {
-    expect run_with_priorities("05T19:00", ["{header},priority", rows]) == printed(expected)
-  })
+  expect run_report("2027-03-05T19:00Z", rows, desks, priority_lines, columns: "{header},priority")
+    == printed(expected)
 }
 
 test "the Priority column is there even if no ticket has a priority" with scenarios {
-  with_tool(() => {
-    output = run_with_priorities("01T10:00", [header, "A,2027-03-01T09:00Z,open,london,8h,"]).stdout
-    expect output.starts_with("Ticket  Calendar  Priority  ")
-  })
+  row = "A,2027-03-01T09:00Z,open,london,8h,"
+  output = run_report("2027-03-01T10:00Z", row, desks, priority_lines).stdout
+  expect output.starts_with("Ticket  Calendar  Priority  ")
 }
 
 test "`allow` replaces the length, and extensions add up and outlast it" with scenarios {
@@ -325,9 +321,7 @@ test "`allow` replaces the length, and extensions add up and outlast it" with sc
 
     At 2027-03-01 12:00:00Z: 4 tickets, 1 late.
     """
-  with_tool(() => {
-    expect run_with_priorities("01T12:00", [header, rows]) == printed(expected)
-  })
+  expect run_report("2027-03-01T12:00Z", rows, desks, priority_lines) == printed(expected)
 }
 
 test "a ticket goes back to its own calendar, even if it has moved meanwhile" with scenarios {
@@ -350,9 +344,7 @@ test "a ticket goes back to its own calendar, even if it has moved meanwhile" wi
 
     At 2027-03-06 12:00:00Z: 3 tickets, 0 late.
     """
-  with_tool(() => {
-    expect run_with_priorities("06T12:00", [header, rows]) == printed(expected)
-  })
+  expect run_report("2027-03-06T12:00Z", rows, desks, priority_lines) == printed(expected)
 }
 
 test "a cut on hold or after a resolution can put the deadline in the past" with scenarios {
@@ -375,9 +367,7 @@ test "a cut on hold or after a resolution can put the deadline in the past" with
 
     At 2027-03-02 13:00:00Z: 3 tickets, 1 late.
     """
-  with_tool(() => {
-    expect run_with_priorities("02T13:00", [header, rows]) == printed(expected)
-  })
+  expect run_report("2027-03-02T13:00Z", rows, desks, priority_lines) == printed(expected)
 }
 
 test "a rise doesn't hide a missed deadline" with scenarios {
@@ -399,9 +389,7 @@ test "a rise doesn't hide a missed deadline" with scenarios {
 
     At 2027-03-01 16:00:00Z: 3 tickets, 1 late, 2 late earlier, and 1 more not yet opened.
     """
-  with_tool(() => {
-    expect run_with_priorities("01T16:00", [header, rows]) == printed(expected)
-  })
+  expect run_report("2027-03-01T16:00Z", rows, desks, priority_lines) == printed(expected)
 }
 
 test "only a second whose report said LATE leaves a mark" with scenarios {
@@ -426,27 +414,22 @@ test "only a second whose report said LATE leaves a mark" with scenarios {
 
     At 2027-03-01 16:00:00Z: 4 tickets, 0 late, 2 late earlier.
     """
-  with_tool(() => {
-    expect run_in_march("01T16:00", [header, rows]) == printed(expected)
-  })
+  expect run_report("2027-03-01T16:00Z", rows) == printed(expected)
 }
 
 test "a later change alters nothing, not even the order, wherever its row is" with scenarios {
   rows: List<Str> = [
-    header,
-    "A,2027-03-01T09:00Z,open,london,high,",
-    "B,2027-03-01T09:00Z,open,london,high,",
+    "A,2027-03-01T09:00Z,open,london,high,", "B,2027-03-01T09:00Z,open,london,high,",
   ]
   var changed = copy rows
   change = each("B,2027-03-01T12:00:01Z,allow,,urgent,", "B,2027-03-01T12:00:01Z,extend,,8h,")
-  changed.insert(each(1..=3), change)
-  with_tool(() => {
-    expect run_with_priorities("01T12:00", changed) == run_with_priorities("01T12:00", rows)
+  changed.insert(each(0..=2), change)
+  expect run_report("2027-03-01T12:00Z", changed.join("\n"), desks, priority_lines)
+    == run_report("2027-03-01T12:00Z", rows.join("\n"), desks, priority_lines)
 
-    // Once the change has happened, its row counts like any other.
-    top_row = run_with_priorities("01T12:00:01", changed).stdout.lines()[1]
-    expect top_row[0] == changed[1][0]
-  })
+  // Once the change has happened, its row counts like any other.
+  after = run_report("2027-03-01T12:00:01Z", changed.join("\n"), desks, priority_lines)
+  expect after.stdout.lines()[1][0] == changed[0][0]
 }
 
 test "an unknown priority is a mistake, and so is any priority in `extend`" with scenarios {
@@ -456,71 +439,23 @@ test "an unknown priority is a mistake, and so is any priority in `extend`" with
     ("A,2027-03-02T10:00Z,allow,,High,", unknown),
     ("B,2027-03-01T10:00Z,open,london,High,", unknown),
   )
-  with_tool(() => {
-    expect run_with_priorities("01T16:00", [header, "A,2027-03-01T09:00Z,open,london,high,", row])
-      == CommandResult { exit_code: 1, stderr: "ticket-timer: t.csv:3: {message}\n" }
-  })
+  rows = "A,2027-03-01T09:00Z,open,london,high,\n{row}"
+  expect run_report("2027-03-01T16:00Z", rows, desks, priority_lines)
+    == refused("t.csv:3: {message}")
 }
 
 test "a priority's calendar has to be defined" with scenarios {
-  calendars = """
-    priority high 2h on london
-    calendar london
-      hours mon-fri 09:00-17:00
-      offset +00:00
-    priority urgent 4h on always
-    """
-  with_tool(() => {
-    write_file("c.txt", calendars)
-    write_file("t.csv", "{header}\nA,2027-03-01T09:00Z,open,london,8h,\n")
-    expect run_command("-c c.txt t.csv --at 2027-03-01T16:00Z") == CommandResult {
-      exit_code: 1,
-      stderr: "ticket-timer: c.txt:5: there's no calendar named `always`\n",
-    }
-  })
+  calendars = "priority high 2h on london\n{london}\npriority urgent 4h on always"
+  row = "A,2027-03-01T09:00Z,open,london,8h,"
+  expect run_report("2027-03-01T16:00Z", row, calendars)
+    == refused("c.txt:5: there's no calendar named `always`")
 }
 
 test "a priority can't be named `-`, which the report shows for none" with scenarios {
-  calendars = "calendar london\n  hours mon-fri 09:00-17:00\n  offset +00:00\npriority - 2h\n"
+  calendars = "{london}\npriority - 2h"
   message = "`-` is what the report shows for no priority, so it can't be a priority's name"
-  with_tool(() => {
-    write_file("c.txt", calendars)
-    write_file("t.csv", "{header}\nA,2027-03-01T09:00Z,open,london,2h,\n")
-    expect run_command("-c c.txt t.csv --at 2027-03-01T12:00Z")
-      == CommandResult { exit_code: 1, stderr: "ticket-timer: c.txt:4: {message}\n" }
-  })
-}
-
-const three_desks = """
-  calendar london
-    hours mon-fri 09:00-17:00
-    offset +00:00
-  calendar tokyo
-    hours mon-fri 09:00-18:00
-    offset +09:00
-  calendar boston
-    hours mon-fri 09:00-17:00
-    offset -05:00
-  """
-
-const desks_and_priorities = """
-  {three_desks}
-  calendar always
-    hours mon-sun 00:00-24:00
-    offset +00:00
-  priority normal 8h
-  priority urgent 4h on always
-  """
-
-fn run_due_within(
-  length: Str,
-  day_and_time: Str,
-  rows: Str,
-  calendars: Str = three_desks,
-) -> CommandResult {
-  write_file("c.txt", calendars)
-  write_file("t.csv", "{header}\n{rows}\n")
-  run_command("-c c.txt t.csv --at 2027-03-{day_and_time}Z --due-within {length}")
+  row = "A,2027-03-01T09:00Z,open,london,2h,"
+  expect run_report("2027-03-01T12:00Z", row, calendars) == refused("c.txt:4: {message}")
 }
 
 test "a deadline at the window's very end is inside it, and one a second later isn't"
@@ -543,9 +478,7 @@ test "a deadline at the window's very end is inside it, and one a second later i
 
     At 2027-03-01 12:00:00Z: 3 tickets, 1 late, 3 not shown, and 1 more not yet opened.
     """
-  with_tool(() => {
-    expect run_due_within("4h", "01T12:00", rows) == printed(expected)
-  })
+  expect run_report("2027-03-01T12:00Z", rows, due_within: "4h") == printed(expected)
 }
 
 test "deadlines are compared as moments, and ties keep the full report's order" with scenarios {
@@ -564,9 +497,7 @@ test "deadlines are compared as moments, and ties keep the full report's order" 
 
     At 2027-03-01 07:00:00Z: 4 tickets, 0 late.
     """
-  with_tool(() => {
-    expect run_due_within("8h", "01T07:00", rows) == printed(expected)
-  })
+  expect run_report("2027-03-01T07:00Z", rows, desks, due_within: "8h") == printed(expected)
 }
 
 test "the window is in ordinary time, and goes by the allowance in force" with scenarios {
@@ -585,9 +516,8 @@ test "the window is in ordinary time, and goes by the allowance in force" with s
 
     At 2027-03-05 16:00:00Z: 2 tickets, 0 late, 2 not shown.
     """
-  with_tool(() => {
-    expect run_due_within("8h", "05T16:00", rows, desks_and_priorities) == printed(expected)
-  })
+  expect run_report("2027-03-05T16:00Z", rows, desks, priority_lines, due_within: "8h")
+    == printed(expected)
 }
 
 test "a ticket on hold goes by the deadline that it shows" with scenarios {
@@ -607,9 +537,7 @@ test "a ticket on hold goes by the deadline that it shows" with scenarios {
 
     At 2027-03-01 12:00:00Z: 2 tickets, 1 late, 2 not shown.
     """
-  with_tool(() => {
-    expect run_due_within("1h30m", "01T12:00", rows) == printed(expected)
-  })
+  expect run_report("2027-03-01T12:00Z", rows, due_within: "1h30m") == printed(expected)
 }
 
 test "resolved tickets come last, and one that used just its allowance is left out" with scenarios {
@@ -634,9 +562,7 @@ test "resolved tickets come last, and one that used just its allowance is left o
 
     At 2027-03-01 12:00:00Z: 4 tickets, 3 late, 1 not shown.
     """
-  with_tool(() => {
-    expect run_due_within("0h", "01T12:00", rows) == printed(expected)
-  })
+  expect run_report("2027-03-01T12:00Z", rows, due_within: "0h") == printed(expected)
 }
 
 test "with nothing due, the headings stand alone" with scenarios {
@@ -645,10 +571,8 @@ test "with nothing due, the headings stand alone" with scenarios {
 
     At 2027-03-01 12:00:00Z: 0 tickets, 0 late, 1 not shown.
     """
-  with_tool(() => {
-    expect run_due_within("1h", "01T12:00", "A,2027-03-01T09:00Z,open,london,8h,")
-      == printed(expected)
-  })
+  row = "A,2027-03-01T09:00Z,open,london,8h,"
+  expect run_report("2027-03-01T12:00Z", row, due_within: "1h") == printed(expected)
 }
 
 test "even the longest window leaves out a deadline after the year 9999" with scenarios {
@@ -663,9 +587,8 @@ test "even the longest window leaves out a deadline after the year 9999" with sc
 
     At 2027-03-01 12:00:00Z: 1 ticket, 0 late, 1 not shown, and 1 more not yet opened.
     """
-  with_tool(() => {
-    expect run_due_within("{Int.max_value()}s", "01T12:00", rows) == printed(expected)
-  })
+  expect run_report("2027-03-01T12:00Z", rows, due_within: "{Int.max_value()}s")
+    == printed(expected)
 }
 
 test "a rise doesn't hide a missed deadline by moving it out of the window" with scenarios {
@@ -685,9 +608,7 @@ test "a rise doesn't hide a missed deadline by moving it out of the window" with
 
     At 2027-03-01 12:00:00Z: 2 tickets, 0 late, 2 late earlier, 1 not shown.
     """
-  with_tool(() => {
-    expect run_due_within("1h", "01T12:00", rows) == printed(expected)
-  })
+  expect run_report("2027-03-01T12:00Z", rows, due_within: "1h") == printed(expected)
 }
 
 test "a deadline that isn't a moment comes last in its group" with scenarios {
@@ -701,35 +622,32 @@ test "a deadline that isn't a moment comes last in its group" with scenarios {
     C,2027-03-01T11:00Z,extend,,99999999h,
     D,2027-03-01T09:00Z,open,london,4h,
     """
-  with_tool(() => {
-    lines = run_due_within("1h", "01T12:00", rows).stdout.lines()
-    expect lines[1..5].map(line => line.first_bytes(1)).join("") == "DCBA"
-  })
+  lines = run_report("2027-03-01T12:00Z", rows, due_within: "1h").stdout.lines()
+  expect lines[1..5].map(line => line.first_bytes(1)).join("") == "DCBA"
 }
 
 test "a window has to be a length, and can't be a priority" with scenarios {
   row = "A,2027-03-01T09:00Z,open,london,normal,"
-  with_tool(() => {
-    for length in ["urgent", "8", "1d", "1.5h", "500ms", "30m1h", "-1h", "9999999999999999h", ""] {
-      outcome = run_due_within(length, "01T12:00", row, desks_and_priorities)
-      expect outcome.exit_code == 2 and outcome.stdout == ""
-      expect outcome.stderr.lines()[0].contains("--due-within")
-    }
-  })
+  for length in ["urgent", "8", "1d", "1.5h", "500ms", "30m1h", "-1h", "9999999999999999h", ""] {
+    outcome = run_report("2027-03-01T12:00Z", row, desks, priority_lines, due_within: length)
+    expect outcome.exit_code == 2 and outcome.stdout == ""
+    expect outcome.stderr.lines()[0].contains("--due-within")
+  }
 }
 
 const extension = "A,2027-03-01T09:30Z,extend,,1h,"
 
 test "an extension in a file that's named twice can't hide a late ticket" with scenarios {
   message = "A already has this extension at e.csv:2, so is that file named twice?"
-  with_tool(() => {
-    _ = run_in_march("01T12:00", [header, "A,2027-03-01T09:00Z,open,london,1h,"])
-    write_file("e.csv", "{header}\n{extension}\n")
-    once = run_command("-c c.txt t.csv e.csv --at 2027-03-01T12:00Z")
-    expect once.stdout.ends_with("1 ticket, 1 late.\n")
-    expect run_command("-c c.txt t.csv e.csv e.csv --at 2027-03-01T12:00Z")
-      == CommandResult { exit_code: 1, stderr: "ticket-timer: e.csv:2: {message}\n" }
-  })
+  files: [(Str, [u8])] = [
+    ("c.txt", london),
+    ("t.csv", "{header}\nA,2027-03-01T09:00Z,open,london,1h,\n"),
+    ("e.csv", "{header}\n{extension}\n"),
+  ]
+  once = run_tool("-c c.txt t.csv e.csv --at 2027-03-01T12:00Z", files)
+  expect once.stdout.ends_with("1 ticket, 1 late.\n")
+  expect run_tool("-c c.txt t.csv e.csv e.csv --at 2027-03-01T12:00Z", files)
+    == refused("e.csv:2: {message}")
 }
 
 test "a repeated extension is a mistake, however it's written and whenever it is" with scenarios {
@@ -739,26 +657,15 @@ test "a repeated extension is a mistake, however it's written and whenever it is
     A,2027-03-01T09:30Z,extend,,5m,
     A,2027-03-01T10:30:00+01:00,extend,,60m,
     """
-  moment = each("01T12:00", "01T09:15")
-  with_tool(() => {
-    expect run_in_march(moment, [header, rows]) == CommandResult {
-      exit_code: 1,
-      stderr: "ticket-timer: t.csv:5: A already has this extension at t.csv:3\n",
-    }
-  })
+  moment = each("2027-03-01T12:00Z", "2027-03-01T09:15Z")
+  expect run_report(moment, rows) == refused("t.csv:5: A already has this extension at t.csv:3")
 }
 
 test "afternoon hours on the 12-hour clock aren't taken for night hours" with scenarios {
   message = "`01:30-05:00` starts earlier than the span before it, so use the 24-hour clock, or give it a line of its own"
-  with_tool(() => {
-    write_file(
-      "c.txt",
-      "calendar london\n  hours mon-fri 09:00-12:30 01:30-05:00\n  offset +00:00\n",
-    )
-    write_file("t.csv", "{header}\nA,2027-03-01T09:00Z,open,london,4h,\n")
-    expect run_command("-c c.txt t.csv --at 2027-03-01T16:00Z")
-      == CommandResult { exit_code: 1, stderr: "ticket-timer: c.txt:2: {message}\n" }
-  })
+  calendars = "calendar london\n  hours mon-fri 09:00-12:30 01:30-05:00\n  offset +00:00"
+  row = "A,2027-03-01T09:00Z,open,london,4h,"
+  expect run_report("2027-03-01T16:00Z", row, calendars) == refused("c.txt:2: {message}")
 }
 
 test "files that only come close to a mistake give their report" with scenarios {
@@ -785,17 +692,11 @@ test "files that only come close to a mistake give their report" with scenarios 
 
     At 2027-03-01 12:00:00Z: 2 tickets, 0 late.
     """
-  with_tool(() => {
-    write_file("c.txt", calendars)
-    write_file("t.csv", "{header}\n{rows}\n")
-    expect run_command("-c c.txt t.csv --at 2027-03-01T12:00Z") == printed(expected)
-  })
+  expect run_report("2027-03-01T12:00Z", rows, calendars) == printed(expected)
 }
 
 const london_until_2027 = """
-  calendar london
-    hours mon-fri 09:00-17:00
-    offset +00:00
+  {london}
     holiday 2027-03-26
     offset +01:00 from 2027-03-28T01:00Z
     offset +00:00 from 2027-10-31T01:00Z
@@ -812,12 +713,9 @@ test "a calendar that has run out gets a warning, and the report is the same" wi
 
     At 2028-07-03 09:30:00Z: 1 ticket, 0 late.
     """
-  with_tool(() => {
-    write_file("c.txt", london_until_2027)
-    write_file("t.csv", "{header}\nA,2028-07-03T08:00Z,open,london,1h,\n")
-    expect run_command("-c c.txt t.csv --at 2028-07-03T09:30Z")
-      == CommandResult { ..printed(expected), stderr: warning("london", 2027) }
-  })
+  row = "A,2028-07-03T08:00Z,open,london,1h,"
+  expect run_report("2028-07-03T09:30Z", row, london_until_2027)
+    == CommandResult { ..printed(expected), stderr: warning("london", 2027) }
 }
 
 type NearbyYear = Int where 2025 <= it <= 2028
@@ -863,16 +761,14 @@ test "each calendar that has run out under an unresolved ticket gets one warning
     if is_followed and last_year < 2027 { expected.push(warning(name, last_year)) }
   }
 
-  files = exports.export_files(records, edit rng)
-  with_tool(() => {
-    write_file("c", calendars)
-    for file in files { write_file(file.name, file.text) }
-    for window in ["", " --due-within 0h"] {
-      outcome = run_command("-c c t0 t1 t2 --at {exports.moment_of(now)}{window}")
-      expect outcome.exit_code == 0
-      expect outcome.stderr.lines().sorted().map(line => "{line}\n") == expected
-    }
-  })
+  exported = exports.export_files(records, edit rng)
+  var files: List<(Str, [u8])> = [("c", calendars)]
+  for file in exported { files.push((file.name, file.text)) }
+  for window in ["", " --due-within 0h"] {
+    outcome = run_tool("-c c t0 t1 t2 --at {exports.moment_of(now)}{window}", files)
+    expect outcome.exit_code == 0
+    expect outcome.stderr.lines().sorted().map(line => "{line}\n") == expected
+  }
 }
 
 test "a calendar runs out at New Year in universal time, whatever its offset" with scenarios {
@@ -882,82 +778,61 @@ test "a calendar runs out at New Year in universal time, whatever its offset" wi
     ("2028-01-01T00:00:00Z", true),
     ("2027-12-31T19:00:00-05:00", true),
   )
-  with_tool(() => {
-    write_file("t.csv", "{header}\nA,2027-12-01T09:00Z,open,tokyo,1h,\n")
-    expect run_command("-c calendars t.csv --at {at}").stderr
-      == if has_run_out { warning("tokyo", 2027) } else { "" }
-  })
+  tickets = "{header}\nA,2027-12-01T09:00Z,open,tokyo,1h,\n"
+  expect run_tool("-c calendars t.csv --at {at}", [("t.csv", tickets)]).stderr
+    == if has_run_out { warning("tokyo", 2027) } else { "" }
 }
 
 test "a ticket's name can't forge a line of the report" with scenarios {
-  with_tool(() => {
-    write_file("odd", "{header}\n\"A\rB\u{1b}[2J\",2027-03-25T14:00Z,open,tokyo,99999999h,")
-    lines = run_command("-c calendars odd --at 2027-03-25T15:00Z").stdout.lines()
-    expect lines.size == 4 and lines[1].starts_with("A\u{fffd}B\u{fffd}[2J")
-    expect lines[1].contains("after the year 9999")
-  })
+  odd = "{header}\n\"A\rB\u{1b}[2J\",2027-03-25T14:00Z,open,tokyo,99999999h,"
+  lines = run_tool("-c calendars odd --at 2027-03-25T15:00Z", [("odd", odd)]).stdout.lines()
+  expect lines.size == 4 and lines[1].starts_with("A\u{fffd}B\u{fffd}[2J")
+  expect lines[1].contains("after the year 9999")
 }
 
 test "a mistake in a file ends with 1, and no report" with scenarios {
-  with_tool(() => {
-    write_file("more", "{header}\nT-1,2027-03-25T14:00Z,release,,,parts")
-    expect run_command("-c calendars tickets more") == CommandResult {
-      exit_code: 1,
-      stderr: "ticket-timer: more:2: T-1 isn't on hold for `parts`\n",
-    }
-  })
+  more = "{header}\nT-1,2027-03-25T14:00Z,release,,,parts"
+  expect run_tool("-c calendars tickets more", [("more", more)])
+    == refused("more:2: T-1 isn't on hold for `parts`")
 }
 
 test "a letter that isn't UTF-8 is a mistake, with its line" with scenarios {
   latin_1_e_acute: [u8] = [0xe9]
   message = "the line isn't UTF-8 text, so save the file as UTF-8"
-  with_tool(() => {
-    hold = "T-1,2027-03-25T14:00Z,hold,,,caf"
-    write_file("more", concat(["{header}\r\n{hold}é\r\n{hold}", latin_1_e_acute, "\r\n"]))
-    expect run_command("-c calendars tickets more")
-      == CommandResult { exit_code: 1, stderr: "ticket-timer: more:3: {message}\n" }
+  hold = "T-1,2027-03-25T14:00Z,hold,,,caf"
+  more = concat(["{header}\r\n{hold}é\r\n{hold}", latin_1_e_acute, "\r\n"])
+  expect run_tool("-c calendars tickets more", [("more", more)]) == refused("more:3: {message}")
 
-    write_file("other", concat(["\n# F", latin_1_e_acute, "ri", latin_1_e_acute, "s"]))
-    expect run_command("-c calendars -c other tickets")
-      == CommandResult { exit_code: 1, stderr: "ticket-timer: other:2: {message}\n" }
-  })
+  other = concat(["\n# F", latin_1_e_acute, "ri", latin_1_e_acute, "s"])
+  expect run_tool("-c calendars -c other tickets", [("other", other)])
+    == refused("other:2: {message}")
 }
 
 test "a Unicode line separator can't hide a holiday in a comment" with scenarios {
-  with_tool(() => {
-    hours = "calendar desk\nhours mon-fri 09:00-17:00\noffset +00:00"
-    write_file("desk", "{hours}\n# Founders' Day\u{2028}holiday 2027-03-25\n")
-    write_file("more", "{header}\nA,2027-03-25T09:00Z,open,desk,4h,\n")
-    expect run_command("-c desk more --at 2027-03-25T15:00Z") == CommandResult {
-      exit_code: 1,
-      stderr: "ticket-timer: desk:4: a line has to end in LF or CR LF, and not U+2028\n",
-    }
-  })
+  hours = "calendar desk\nhours mon-fri 09:00-17:00\noffset +00:00"
+  desk = "{hours}\n# Founders' Day\u{2028}holiday 2027-03-25\n"
+  more = "{header}\nA,2027-03-25T09:00Z,open,desk,4h,\n"
+  expect run_tool("-c desk more --at 2027-03-25T15:00Z", [("desk", desk), ("more", more)])
+    == refused("desk:4: a line has to end in LF or CR LF, and not U+2028")
 }
 
 test "a file whose lines end in NEL doesn't pass for a header with no tickets" with scenarios {
-  with_tool(() => {
-    write_file("more", "{header},note\u{85}A,2027-03-25T09:00Z,open,london,4h,,\u{85}")
-    expect run_command("-c calendars more --at 2027-03-25T15:00Z") == CommandResult {
-      exit_code: 1,
-      stderr: "ticket-timer: more:1: a line has to end in LF or CR LF, and not U+0085\n",
-    }
-  })
+  more = "{header},note\u{85}A,2027-03-25T09:00Z,open,london,4h,,\u{85}"
+  expect run_tool("-c calendars more --at 2027-03-25T15:00Z", [("more", more)])
+    == refused("more:1: a line has to end in LF or CR LF, and not U+0085")
 }
 
 test "a wrong command line or a missing file ends with 2" with scenarios {
-  with_tool(() => {
-    expect run_command("-c calendars x")
-      == CommandResult { exit_code: 2, stderr: "ticket-timer: \"x\": no such file or folder\n" }
-    for arguments in ["tickets", "-c calendars", "-c calendars tickets --at 2027-03-25T15:00"] {
-      outcome = run_command(arguments)
-      expect outcome.exit_code == 2 and outcome.stdout == ""
-    }
-  })
+  expect run_tool("-c calendars x")
+    == CommandResult { exit_code: 2, stderr: "ticket-timer: \"x\": no such file or folder\n" }
+  for arguments in ["tickets", "-c calendars", "-c calendars tickets --at 2027-03-25T15:00"] {
+    outcome = run_tool(arguments)
+    expect outcome.exit_code == 2 and outcome.stdout == ""
+  }
 }
 
 test "a reader that goes away ends the tool with 141" with scenarios {
-  with_tool(() => {
+  scenarios.run(main, autostart: false, files: example_files, () => {
     process = start_command("-c calendars tickets")
     process.close_output()
     expect process.wait_for_exit(1m) == 141
