@@ -1,4 +1,5 @@
 import random
+import ./exports { clock_text, offset_text }
 import ./mistake { Mistake }
 import ./samples { definitions_in, hour, london }
 
@@ -140,12 +141,6 @@ data Span { start: MinuteOfDay, minutes: ShiftLength }
 
 data Hours { days: List<DayRange>, spans: List<Span> } where days.size > 0 and spans.size > 0
 
-fn clock_text(minutes: Int) -> Text { "{(minutes / 60).zero_pad(2)}:{(minutes % 60).zero_pad(2)}" }
-
-fn offset_text(minutes: Int) -> Text {
-  "{if minutes < 0 { "-" } else { "+" }}{clock_text(minutes.abs())}"
-}
-
 fn Hours.line(self) -> Text {
   names = ["mon", "tue", "wed", "thu", "fri", "sat", "sun"]
   days = @days.map(range => {
@@ -155,7 +150,7 @@ fn Hours.line(self) -> Text {
 
   spans = @spans.map(span => {
     end = span.start + span.minutes
-    "{clock_text(span.start)}-{clock_text(if end > 1440 { end - 1440 } else { end })}"
+    "{clock_text(60 * span.start)}-{clock_text(60 * if end > 1440 { end - 1440 } else { end })}"
   })
 
   "hours {days.join(",")} {spans.join(" ")}"
@@ -215,13 +210,13 @@ test "a calendar reads back to the minute, and its offsets to the second" (
   seed: u64,
 ) {
   var lines = week_of_hours.map(hours => hours.in_order().line())
-  lines.push("offset {offset_text(first_offset)}")
+  lines.push("offset {offset_text(60 * first_offset)}")
   for day in holidays {
     lines.push("holiday {time.date(Moment.from_seconds(day * 86_400))}")
   }
 
   for from, offset in changes {
-    lines.push("offset {offset_text(offset)} from {Moment.from_seconds(from)}")
+    lines.push("offset {offset_text(60 * offset)} from {Moment.from_seconds(from)}")
   }
 
   var rng = random.new(seed)

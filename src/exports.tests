@@ -6,7 +6,7 @@ import time
 pub const tick_length = 1800
 
 pub type TickOfDay = Int where 0 <= it < 48
-type OddSeconds = Int where 0 <= it < tick_length
+pub type OddSeconds = Int where 0 <= it < tick_length
 
 pub data Delay { ticks: TickOfDay, odd: OddSeconds }
 
@@ -93,7 +93,7 @@ fn Grant.cell(self) -> Text {
   "{@length / 3600}h{@length / 60 % 60}m{@length % 60}s"
 }
 
-pub fn Sketch.history(self, id: Str, has_odd_seconds: Bool, has_priorities: Bool) -> History {
+fn Sketch.history(self, id: Str, has_odd_seconds: Bool, has_priorities: Bool) -> History {
   opened = @opened.seconds(has_odd_seconds)
   var at = opened, toggles = List<Toggle>()
   for step in @steps {
@@ -115,6 +115,15 @@ pub fn Sketch.history(self, id: Str, has_odd_seconds: Bool, has_priorities: Bool
 
   grant = grant_of(@allowance.seconds(has_odd_seconds), @level, has_priorities)
   History { id, opened, grant, toggles, amendments }
+}
+
+// Names the tickets T0, T1 and so on.
+pub fn histories_of(
+  sketches: [Sketch],
+  has_odd_seconds: Bool = true,
+  has_priorities: Bool = true,
+) -> List<History> {
+  List.filled_by(sketches.size, n => sketches[n].history("T{n}", has_odd_seconds, has_priorities))
 }
 
 pub fn moment_of(second: Int) -> Moment { Moment.from_seconds(1_799_020_800 + second) }
@@ -222,6 +231,8 @@ fn Record.cell(self, column: Str, edit rng: Rng) -> Text {
 
 // `lines` has the line on which each of the file's records starts.
 pub data File { name: Text, text: Text, lines: List<Int> }
+
+pub fn File.named(self) -> (Str, [u8]) { (@name, @text) }
 
 fn export_file(name: Str, records: [Record], edit rng: Rng) -> File {
   var columns = ["ticket", "time", "event", "calendar", "allowance", "reason", "note"]

@@ -1,21 +1,13 @@
 // These tests run the real main on a simulated machine.
 import random
-import tasks
 import server/scenarios { CommandResult, run_command, start_command, write_file }
 import ./exports { Sketch }
-import ./samples
+import ./samples { NamedFile, example_calendars, example_tickets, header }
 
-const example_calendars: [u8] = embed "../examples/calendars.txt"
-const example_tickets: [u8] = embed "../examples/tickets.csv"
 const example_priorities: [u8] = embed "../examples/priorities.txt"
 const example_escalation: [u8] = embed "../examples/escalation.csv"
 
-const example_files: [(Str, [u8])] = [
-  ("calendars", example_calendars),
-  ("tickets", example_tickets),
-]
-
-const header = "ticket,time,event,calendar,allowance,reason"
+const example_files: [NamedFile] = [("calendars", example_calendars), ("tickets", example_tickets)]
 
 const london = """
   calendar london
@@ -44,7 +36,7 @@ const priority_lines = """
   """
 
 // Runs main on a new machine. It has these files, and the examples as `calendars` and `tickets`.
-fn run_tool(arguments: Str, files: [(Str, [u8])] = []) -> CommandResult {
+fn run_tool(arguments: Str, files: [NamedFile] = []) -> CommandResult {
   var outcome = CommandResult {}
   scenarios.run(main, autostart: false, files: example_files, () => {
     for (name, contents) in files { write_file(name, contents) }
@@ -137,7 +129,7 @@ test "several files of each kind are read together" with scenarios {
 }
 
 test "events at the same time apply in the order of the files" with scenarios {
-  files: [(Str, [u8])] = [
+  files: [NamedFile] = [
     ("london", "{header}\nT-1,2027-03-25T14:00Z,move,london,,"),
     ("tokyo", "{header}\nT-1,2027-03-25T14:00Z,move,tokyo,,"),
   ]
@@ -639,7 +631,7 @@ const extension = "A,2027-03-01T09:30Z,extend,,1h,"
 
 test "an extension in a file that's named twice can't hide a late ticket" with scenarios {
   message = "A already has this extension at e.csv:2, so is that file named twice?"
-  files: [(Str, [u8])] = [
+  files: [NamedFile] = [
     ("c.txt", london),
     ("t.csv", "{header}\nA,2027-03-01T09:00Z,open,london,1h,\n"),
     ("e.csv", "{header}\n{extension}\n"),
@@ -743,7 +735,7 @@ test "each calendar that has run out under an unresolved ticket gets one warning
   seed: u64,
 ) with scenarios {
   var rng = random.new(seed)
-  histories = List.filled_by(sketches.size, n => sketches[n].history("T{n}", true, true))
+  histories = exports.histories_of(sketches)
   records = exports.mixed_records(histories, edit rng)
   now = records[rng.below(records.size)].at - rng.below(2)  // This is in 2027.
 
@@ -762,8 +754,7 @@ test "each calendar that has run out under an unresolved ticket gets one warning
   }
 
   exported = exports.export_files(records, edit rng)
-  var files: List<(Str, [u8])> = [("c", calendars)]
-  for file in exported { files.push((file.name, file.text)) }
+  files = exported.map(file => file.named()) + [("c", calendars)]
   for window in ["", " --due-within 0h"] {
     outcome = run_tool("-c c t0 t1 t2 --at {exports.moment_of(now)}{window}", files)
     expect outcome.exit_code == 0
@@ -837,51 +828,4 @@ test "a reader that goes away ends the tool with 141" with scenarios {
     process.close_output()
     expect process.wait_for_exit(1m) == 141
   })
-}
-
-// Changes one byte, or cuts the file off there.
-fn damaged(original: [u8], index: Size, new_byte: u8?) -> List<u8> {
-  var bytes = copy original
-  if new_byte is some(byte) { bytes[index] = byte } else { bytes.truncate(index) }
-  bytes
-}
-
-fn report_or_mistake(calendar_bytes: [u8], ticket_bytes: [u8], now: Instant) -> Mistake? {
-  var histories = Histories.new()
-  {
-    histories.add_file(samples.definitions_in(calendar_bytes), "t", ticket_bytes)
-    _ = report.report(histories.tickets(), now, shows_priorities: true)
-  } catch found {
-    return found
-  }
-
-  none
-}
-
-test "damaged input gets a report or a line of the file, and never a crash or a hang" (
-  in_calendars: Bool,
-  position: u16,
-  new_byte: u8?,
-  now: Instant,
-) {
-  original = if in_calendars { example_calendars } else { example_tickets }
-  index = Int(position) % original.size
-  changed = damaged(original, index, new_byte)
-  calendars = if in_calendars { changed[..] } else { example_calendars }
-  tickets = if in_calendars { example_tickets } else { changed[..] }
-
-  outcome = tasks.isolated(
-    limits: tasks.Limits { cpu: :total(1s), memory: 1 << 28 },
-    () => report_or_mistake(calendars, tickets, now),
-  )
-  if outcome is some(found) {
-    named = if found.place.file == "c" { calendars } else { tickets }
-    expect 1 <= found.place.line <= named.split('\n').count()
-  }
-
-  // The examples are ASCII, so one byte from outside it is never UTF-8.
-  if new_byte is some(byte) and byte >= 0x80 {
-    expect outcome?.place.file == if in_calendars { "c" } else { "t" }
-    expect outcome?.place.line == original[..index].split('\n').count()
-  }
 }

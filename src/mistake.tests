@@ -1,10 +1,11 @@
 // Puts one mistake into good files, and expects its very line to be named.
 import csv
 import random
+import tasks
 import ./exports { Delay, Record, Sketch }
-import ./samples { definitions_in }
-import ./ticket { Ticket }
-import ./ticket_file { Histories }
+import ./report
+import ./samples { NamedFile, definitions_in, example_calendars, example_tickets, tickets_in }
+import ./times { Instant }
 
 // Names and reasons can be any text, so each is written as _, which the test leaves alone.
 const good_calendars = """
@@ -28,24 +29,16 @@ const good_tickets = """
   _,2027-03-30T09:00Z,extend,,2h,
   """
 
-fn mistake_in(calendar_bytes: [u8], ticket_files: [(Text, List<u8>)]) -> Mistake? {
-  var histories = Histories.new()
-  {
-    defined = definitions_in(calendar_bytes)
-    for (name, contents) in ticket_files { histories.add_file(defined, name, contents) }
-    _ = histories.tickets()
-  } catch found {
-    return found
-  }
-
+fn mistake_in(calendars: [u8], files: [NamedFile]) -> Mistake? {
+  _ = tickets_in(calendars, files) catch found { return found }
   none
 }
 
-fn place_of_mistake(calendar_bytes: [u8], ticket_files: [(Text, List<u8>)]) -> Place? {
-  mistake_in(calendar_bytes, ticket_files)?.place
+fn place_of_mistake(calendars: [u8], files: [NamedFile]) -> Place? {
+  mistake_in(calendars, files)?.place
 }
 
-expect place_of_mistake(good_calendars, [("t", copy good_tickets.bytes)]) is none
+expect place_of_mistake(good_calendars, [("t", good_tickets)]) is none
 
 test "a stray byte anywhere outside a name is refused, on its own line" {
   stray: u8 = each('?', '"', 0, 0xe9)
@@ -56,7 +49,7 @@ test "a stray byte anywhere outside a name is refused, on its own line" {
     var damaged = copy original.bytes
     damaged[index] = stray
     found = if file == "c" {
-      place_of_mistake(damaged, [("t", copy good_tickets.bytes)])
+      place_of_mistake(damaged, [("t", good_tickets)])
     } else {
       place_of_mistake(good_calendars, [("t", damaged)])
     }
@@ -113,7 +106,7 @@ test "one wrong row among many is named by its file and line" (
   seed: u64,
 ) {
   var rng = random.new(seed)
-  histories = List.filled_by(sketches.size, n => sketches[n].history("T{n}", true, true))
+  histories = exports.histories_of(sketches)
   var records = exports.mixed_records(histories, edit rng)
   opening = records.first_where(record => record.event == "open") else panic("there's a ticket")
   wrong = slip.record(opening)
@@ -122,8 +115,9 @@ test "one wrong row among many is named by its file and line" (
 
   files = exports.export_files(records, edit rng)
   places = files.flat_map(file => file.lines.map(line => Place { file: file.name, line }))
-  contents = files.map(file => (file.name, file.text.bytes.replace("~", [0xe9])))
-  found = place_of_mistake(home_and_away(), contents)
+  contents = files.map(file => file.text.bytes.replace("~", [0xe9]))
+  named: List<NamedFile> = List.filled_by(files.size, n => (files[n].name, contents[n]))
+  found = place_of_mistake(home_and_away(), named)
 
   // A byte that isn't UTF-8 is named by the line that it's on, even in a row of several lines.
   expected = if slip == :latin_1 {
@@ -145,12 +139,12 @@ test "of two extensions among many rows, the later read is refused just if they'
   seed: u64,
 ) {
   var rng = random.new(seed)
-  histories = List.filled_by(sketches.size, n => sketches[n].history("T{n}", true, true))
+  histories = exports.histories_of(sketches)
   var records = exports.mixed_records(histories, edit rng)
   records.push(Record { id: "other", at: 0, event: "open", calendar: "home", allowance: "1h" })
 
   // Each row's time is written in an offset of its own.
-  at = histories[0].opened + wait.seconds(true)
+  at = histories[0].opened + wait.seconds(has_odd_seconds: true)
   one = Record { id: "T0", at, fraction: ".5", event: "extend", allowance: "{minutes}m" }
   same = Record { ..one, fraction: ".500", allowance: "0h{Int(minutes) * 60}s" }
   difference = each(Difference.all)
@@ -164,7 +158,7 @@ test "of two extensions among many rows, the later read is refused just if they'
 
   for record in [one, another] { records.insert(rng.below(records.size + 1), record) }
   files = exports.export_files(records, edit rng)
-  found = mistake_in(home_and_away(), files.map(file => (file.name, copy file.text.bytes)))
+  found = mistake_in(home_and_away(), files.map(file => file.named()))
   if difference != :only_spelling {
     expect found is none
     return
@@ -193,25 +187,20 @@ fn ended(lines: [Text], from: Int, to: Int, ending: Str) -> Text {
   List.filled_by(lines.size, n => lines[n] + if from <= n < to { ending } else { "\n" }).join("")
 }
 
-// A ticket holds its calendars, so comparing tickets compares those too.
-fn tickets_in(calendar_text: Str, ticket_text: Str) -> List<Ticket>? {
-  var histories = Histories.new()
-  {
-    histories.add_file(definitions_in(calendar_text), "t", ticket_text)
-    histories.tickets()
-  } catch _ {
-    return none
-  }
-}
-
 test "however a calendar's lines end, it's read whole or refused" {
   ending = each(line_endings)
   lines = good_calendars.lines().map(line => "{line} # note")
   from = each(0..lines.size)
   text = ended(lines, from, each(from + 1..=lines.size), ending)
-  found = tickets_in(text, good_tickets)
-  whole = tickets_in(good_calendars, good_tickets) else panic("those files are good")
-  expect found == whole or (found is none and not ending.has('\n'))
+
+  // A ticket holds its calendars, so comparing tickets compares those too.
+  whole = tickets_in(good_calendars, [("t", good_tickets)])
+  found = tickets_in(text, [("t", good_tickets)]) catch _ {
+    expect not ending.has('\n')
+    return
+  }
+
+  expect found == whole
 }
 
 test "however a ticket file's lines end, it's read whole or refused" {
@@ -223,9 +212,13 @@ test "however a ticket file's lines end, it's read whole or refused" {
   lines = used.map(line => "{before}{line}{after}")
   from = each(0..lines.size)
   text = ended(lines, from, each(from + 1..=lines.size), ending)
-  found = tickets_in(good_calendars, text)
-  whole = tickets_in(good_calendars, used.join("\n")) else panic("those files are good")
-  expect found == whole or (found is none and not ending.has('\n'))
+  whole = tickets_in(good_calendars, [("t", used.join("\n"))])
+  found = tickets_in(good_calendars, [("t", text)]) catch _ {
+    expect not ending.has('\n')
+    return
+  }
+
+  expect found == whole
 }
 
 // Puts text before and after one of the line's cells.
@@ -244,8 +237,7 @@ test "two stray quotes in a column that's used are refused, at the first one's r
   lines[first] = around_cell(lines[first], column, "\"", "")
   lines[second] = around_cell(lines[second], column, "", "\"")
   text = ended(lines, first, second, ending)
-  expect place_of_mistake(good_calendars, [("t", text.into_bytes())])
-    == Place { file: "t", line: 1 + first }
+  expect place_of_mistake(good_calendars, [("t", text)]) == Place { file: "t", line: 1 + first }
 }
 
 test "a stray quote is named by its own row, though a later quote is what breaks the CSV" {
@@ -254,7 +246,7 @@ test "a stray quote is named by its own row, though a later quote is what breaks
   second = each(first + 1..lines.size)
   lines[first] = around_cell(lines[first], each(0..6), "\"", "")
   lines[second] = around_cell(lines[second], each(0..6), "\"", "\"")
-  expect place_of_mistake(good_calendars, [("t", lines.join("\n").into_bytes())])
+  expect place_of_mistake(good_calendars, [("t", lines.join("\n"))])
     == Place { file: "t", line: 1 + first }
 }
 
@@ -274,7 +266,7 @@ test "one quote too many, anywhere, is named by the line on which its row begins
   seed: u64,
 ) {
   var rng = random.new(seed)
-  records = exports.mixed_records([sketch.history("T", true, true)], edit rng)
+  records = exports.mixed_records(exports.histories_of([sketch]), edit rng)
   defined = definitions_in(home_and_away())
   for file in exports.export_files(records, edit rng) {
     for _ in 0..10 {
@@ -285,8 +277,7 @@ test "one quote too many, anywhere, is named by the line on which its row begins
       if before.ends_with("\r") or after.trim_chars("\"").starts_with("\nthree") { continue }
 
       text = "{before}\"{after}"
-      var histories = Histories.new()
-      histories.add_file(defined, "t", text) catch found {
+      _ = samples.histories_in(defined, [("t", text)]) catch found {
         expect found.place.line == last_row_line(before)
 
         // Unless a used cell is plainly at fault, the message also says where reading stopped.
@@ -310,6 +301,44 @@ test "a line break at the edge of a used cell is refused, even in the header or 
   ending = each("\n", "\r\n")
   (before, after) = each((ending, ""), ("", ending))
   lines[row] = around_cell(lines[row], each(0..6), "\"{before}", "{after}\"")
-  expect place_of_mistake(good_calendars, [("t", lines.join("\n").into_bytes())])
+  expect place_of_mistake(good_calendars, [("t", lines.join("\n"))])
     == Place { file: "t", line: 1 + row }
+}
+
+// Changes one byte, or cuts the file off there.
+fn damaged(original: [u8], index: Size, new_byte: u8?) -> List<u8> {
+  var bytes = copy original
+  if new_byte is some(byte) { bytes[index] = byte } else { bytes.truncate(index) }
+  bytes
+}
+
+test "damaged input gets a report or a line of the file, and never a crash or a hang" (
+  in_calendars: Bool,
+  position: u16,
+  new_byte: u8?,
+  now: Instant,
+) {
+  original = if in_calendars { example_calendars } else { example_tickets }
+  index = Int(position) % original.size
+  changed = damaged(original, index, new_byte)
+  calendars = if in_calendars { changed[..] } else { example_calendars }
+  tickets = if in_calendars { example_tickets } else { changed[..] }
+
+  limits = tasks.Limits { cpu: :total(1s), memory: 1 << 28 }
+  outcome: Mistake? = tasks.isolated(limits: limits, () => {
+    read = tickets_in(calendars, [("t", tickets)]) catch found { return some(found) }
+    _ = report.report(read, now, shows_priorities: true)
+    none
+  })
+
+  if outcome is some(found) {
+    named = if found.place.file == "c" { calendars } else { tickets }
+    expect 1 <= found.place.line <= named.split('\n').count()
+  }
+
+  // The examples are ASCII, so one byte from outside it is never UTF-8.
+  if new_byte is some(byte) and byte >= 0x80 {
+    expect outcome?.place.file == if in_calendars { "c" } else { "t" }
+    expect outcome?.place.line == original[..index].split('\n').count()
+  }
 }

@@ -3,14 +3,12 @@
 // none of the program's code.
 import random
 import ./exports {
-  Action, History, Sketch, TickOfDay, clock_text, grant_at, is_away, is_on, moment_of, offset_text,
-  tick_length,
+  Action, History, OddSeconds, Sketch, TickOfDay, clock_text, grant_at, is_away, is_on, moment_of,
+  offset_text, tick_length,
 }
 import ./samples
-import ./ticket_file { Histories }
 
 type Tick = Int where 0 <= it <= 500
-type OddSeconds = Int where 0 <= it < tick_length
 type OffsetTicks = Int where -47 <= it <= 47
 type DayOfWeek = Int where 0 <= it < 7
 type DayOfMonth = Int where 3 <= it <= 20
@@ -205,16 +203,13 @@ test "the report matches a model, for tickets that are mixed up in several files
 ) {
   has_odd_seconds = each(false, true)
   var rng = random.new(seed)
-  histories =
-    List.filled_by(sketches.size, n => sketches[n].history("T{n}", has_odd_seconds, has_priorities))
+  histories = exports.histories_of(sketches, has_odd_seconds, has_priorities)
   records = exports.mixed_records(histories, edit rng)
 
   priorities = if has_priorities { exports.priority_lines() } else { "" }
   defined = samples.definitions_in(priorities + home.file_text("home") + away.file_text("away"))
-  var read = Histories.new()
-  for file in exports.export_files(records, edit rng) {
-    read.add_file(defined, file.name, file.text)
-  }
+  files = exports.export_files(records, edit rng)
+  read = samples.histories_in(defined, files.map(file => file.named()))
 
   // Besides any moment at all, this tries the second of one event, and the second before it.
   event = records[rng.below(records.size)].at

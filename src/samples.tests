@@ -1,11 +1,20 @@
-// Calendars and times that several modules' tests use.
+// The calendars, times and files that several modules' tests use, and how they load them.
 import time
 import ./calendar { Calendar, OffsetChange }
 import ./calendar_file { CalendarFiles, Definitions }
+import ./ticket { Ticket }
+import ./ticket_file { Histories }
 import ./times { Instant }
 import ./week { Shift, Week }
 
 pub const hour = 3600
+pub const header = "ticket,time,event,calendar,allowance,reason"
+
+pub const example_calendars: [u8] = embed "../examples/calendars.txt"
+pub const example_tickets: [u8] = embed "../examples/tickets.csv"
+
+// A file's name and contents.
+pub type NamedFile = (Str, [u8])
 
 pub fn utc(text: Str) -> Instant { times.parse_instant("{text}Z") else panic("that's a time") }
 
@@ -55,4 +64,15 @@ pub fn definitions_in(contents: [u8]) -> Definitions {
   var files = CalendarFiles.new()
   files.add_file("c", contents)
   files.definitions()
+}
+
+// Reads ticket files, but doesn't yet check that each ticket's history makes sense.
+pub fn histories_in(defined: Definitions, files: [NamedFile]) -> Histories {
+  var histories = Histories.new()
+  for (name, contents) in files { histories.add_file(defined, name, contents) }
+  histories
+}
+
+pub fn tickets_in(calendars: [u8], files: [NamedFile]) -> List<Ticket> {
+  histories_in(definitions_in(calendars), files).tickets()
 }

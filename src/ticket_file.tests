@@ -1,14 +1,11 @@
-import ./samples { hour, london, tokyo, utc }
+import ./samples { header, hour, london, tokyo, utc }
 
-const header = "ticket,time,event,calendar,allowance,reason"
 const opening = "A,2027-01-04T09:00Z,open,london,8h,"
 
 fn read_tickets(files: [Str]) -> List<Ticket> {
   calendars = Map.of([london(), tokyo()], region => (region.name, Frozen.of(region)))
   defined = Definitions { calendars, priorities: Map() }
-  var histories = Histories.new()
-  for text in files { histories.add_file(defined, "t", text) }
-  histories.tickets()
+  samples.histories_in(defined, files.map(text => ("t", text))).tickets()
 }
 
 fn complaint(text: Str) -> Text {
