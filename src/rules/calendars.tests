@@ -6,6 +6,32 @@ import ../exports { Sketch }
 import ../main { london, printed, run_report, run_tool }
 import ../samples { header }
 
+test "a night shift follows the clock changes, and stops for a holiday at midnight" with scenarios {
+  calendars = """
+    calendar nights
+      hours mon-sun 22:00-06:00
+      holiday 2027-11-01
+      offset +00:00
+      offset +01:00 from 2027-03-28T01:00Z
+      offset +00:00 from 2027-10-31T01:00Z
+    """
+  rows = """
+    A,2027-03-27T12:00Z,open,nights,7h,
+    A,2027-03-28T12:00Z,resolve,,,
+    B,2027-10-30T12:00Z,open,nights,8h,
+    C,2027-10-31T12:00Z,open,nights,3h,
+    """
+  expected = """
+    Ticket  Calendar      Used      Left  Late  Deadline                   Clock
+    A       nights     7:00:00   0:00:00  no    2027-03-28 06:00:00+01:00  resolved
+    B       nights    11:00:00  -3:00:00  LATE  2027-10-31 05:00:00Z       out of hours
+    C       nights     2:00:00   1:00:00  no    2027-11-02 01:00:00Z       out of hours
+
+    At 2027-11-01 03:00:00Z: 3 tickets, 1 late.
+    """
+  expect run_report("2027-11-01T03:00Z", rows, calendars) == printed(expected)
+}
+
 const london_until_2027 = """
   {london}
     holiday 2027-03-26
@@ -27,6 +53,31 @@ test "a calendar that has run out gets a warning, and the report is the same" wi
   row = "A,2028-07-03T08:00Z,open,london,1h,"
   expect run_report("2028-07-03T09:30Z", row, london_until_2027)
     == CommandResult { ..printed(expected), stderr: warning("london", 2027) }
+}
+
+test "a priority's calendar gets its warning, even if its ticket is on hold and not shown"
+    with scenarios {
+  calendars = """
+    {london}
+    calendar always
+      hours mon-sun 00:00-24:00
+      holiday 2026-12-25
+      offset +00:00
+    priority urgent 8h on always
+    """
+  rows = """
+    A,2027-03-01T09:00Z,open,london,urgent,
+    A,2027-03-01T10:00Z,hold,,,customer
+    B,2027-03-01T09:00Z,open,london,4h,
+    """
+  expected = """
+    Ticket  Calendar  Priority     Used     Left  Late  Deadline              Clock
+    B       london    -         3:00:00  1:00:00  no    2027-03-01 13:00:00Z  running
+
+    At 2027-03-01 12:00:00Z: 1 ticket, 0 late, 1 not shown.
+    """
+  expect run_report("2027-03-01T12:00Z", rows, calendars, due_within: "1h")
+    == CommandResult { ..printed(expected), stderr: warning("always", 2026) }
 }
 
 test "a calendar runs out at New Year in universal time, whatever its offset" with scenarios {

@@ -170,6 +170,33 @@ test "a deadline that isn't a moment comes last in its group" with scenarios {
   expect lines[1..5].map(line => line.first_bytes(1)).join("") == "DCBA"
 }
 
+test "tickets that were late earlier take their places among the others" with scenarios {
+  rows = """
+    A,2027-03-01T09:00Z,open,london,1h,
+    A,2027-03-01T11:00Z,resolve,,,
+    A,2027-03-01T11:30Z,extend,,8h,
+    B,2027-03-01T09:00Z,open,london,1h,
+    B,2027-03-01T10:30Z,resolve,,,
+    C,2027-03-01T09:00Z,open,london,1h,
+    C,2027-03-01T11:00Z,extend,,99999999h,
+    D,2027-03-01T09:00Z,open,london,1h,
+    D,2027-03-01T11:00Z,allow,,16h,
+    E,2027-03-01T09:00Z,open,london,4h,
+    F,2027-03-01T09:00Z,open,london,8h,
+    """
+  expected = """
+    Ticket  Calendar     Used            Left  Late     Deadline              Clock
+    E       london    3:00:00         1:00:00  no       2027-03-01 13:00:00Z  running
+    D       london    3:00:00        13:00:00  earlier  2027-03-02 17:00:00Z  running
+    C       london    3:00:00  99999997:00:00  earlier  after the year 9999   running
+    B       london    1:30:00        -0:30:00  LATE     2027-03-01 10:00:00Z  resolved
+    A       london    2:00:00         7:00:00  earlier  met                   resolved
+
+    At 2027-03-01 12:00:00Z: 5 tickets, 1 late, 3 late earlier, 1 not shown.
+    """
+  expect run_report("2027-03-01T12:00Z", rows, due_within: "1h") == printed(expected)
+}
+
 test "a window has to be a length, and can't be a priority" with scenarios {
   row = "A,2027-03-01T09:00Z,open,london,normal,"
   for length in ["urgent", "8", "1d", "1.5h", "500ms", "30m1h", "-1h", "9999999999999999h", ""] {

@@ -1,6 +1,39 @@
 // Holds, and how a resolution ends them.
 import server/scenarios
-import ../main { printed, refused, run_report }
+import ../main { london, printed, refused, run_report }
+
+test "holds overlap and outlast a move, and deadlines wait out Easter" with scenarios {
+  calendars = """
+    {london}
+      holiday 2027-03-26 2027-03-29
+      offset +01:00 from 2027-03-28T01:00Z
+      offset +00:00 from 2027-10-31T01:00Z
+    calendar tokyo
+      hours mon-fri 09:00-12:00 13:00-18:00
+      offset +09:00
+    """
+  rows = """
+    A,2027-03-25T14:00Z,open,london,8h,
+    B,2027-03-25T09:00Z,open,london,8h,
+    B,2027-03-25T10:00Z,hold,,,supplier
+    B,2027-03-25T11:00Z,hold,,,customer
+    C,2027-03-25T09:00Z,open,london,8h,
+    C,2027-03-25T10:00Z,hold,,,supplier
+    C,2027-03-25T11:00Z,hold,,,customer
+    C,2027-03-25T12:00Z,release,,,supplier
+    C,2027-03-25T13:00Z,move,tokyo,,
+    C,2027-03-26T02:00Z,release,,,customer
+    """
+  expected = """
+    Ticket  Calendar     Used     Left  Late  Deadline                                  Clock
+    A       london    3:00:00  5:00:00  no    2027-03-30 14:00:00+01:00                 out of hours
+    B       london    1:00:00  7:00:00  no    2027-03-30 16:00:00+01:00 if resumed now  on hold: customer; supplier
+    C       tokyo     3:00:00  5:00:00  no    2027-03-29 10:00:00+09:00                 running
+
+    At 2027-03-26 05:00:00Z: 3 tickets, 0 late.
+    """
+  expect run_report("2027-03-26T05:00Z", rows, calendars) == printed(expected)
+}
 
 const reopened = """
   A,2027-03-01T09:00Z,open,london,8h,

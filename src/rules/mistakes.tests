@@ -37,6 +37,18 @@ test "an unknown priority is a mistake, and so is any priority in `extend`" with
     == refused("t.csv:3: {message}")
 }
 
+test "of two rows that make no sense, the earlier in time is named" with scenarios {
+  later = """
+    {header}
+    A,2027-03-03T09:00Z,release,,,parts
+    A,2027-03-02T09:00Z,open,london,4h,
+    """
+  opening = "{header}\nA,2027-03-01T09:00Z,open,london,4h,\n"
+  files: [NamedFile] = [("c.txt", london), ("e.csv", later), ("t.csv", opening)]
+  expect run_tool("-c c.txt e.csv t.csv --at 2027-03-01T12:00Z", files)
+    == refused("e.csv:3: A was already opened at t.csv:2")
+}
+
 const extension = "A,2027-03-01T09:30Z,extend,,1h,"
 
 test "an extension in a file that's named twice can't hide a late ticket" with scenarios {

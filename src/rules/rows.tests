@@ -1,6 +1,6 @@
 // Which rows the full report has, and what the order of the files and their rows decides.
 import server/scenarios
-import ../main { desks, priority_lines, run_report, run_tool }
+import ../main { desks, london, printed, priority_lines, run_report, run_tool }
 import ../samples { NamedFile, header }
 
 test "a ticket is listed from the second at which it's opened" with scenarios {
@@ -52,4 +52,32 @@ test "a later change alters nothing, not even the order, wherever its row is" wi
   // Once the change has happened, its row counts like any other.
   after = run_report("2027-03-01T12:00:01Z", changed.join("\n"), desks, priority_lines)
   expect after.stdout.lines()[1][0] == changed[0][0]
+}
+
+test "a first row may be in any file, and may be a later hold but not a later extension"
+    with scenarios {
+  changes = """
+    \u{feff}Agent,Reason,Allowance,Calendar,Event,Time,Ticket\r
+    Ann,,1h,,Extend,2027-03-01T12:00:01Z,A\r
+    Bo,parts,,,Hold,2027-03-01T15:00Z,C\r
+    Bo,,4h,,Allow,2027-03-01 13:00+01:00,D\r
+    """
+  openings = """
+    {header}
+    B,2027-03-01T09:00Z,open,london,2h,
+    A,2027-03-01T09:00Z,open,london,2h,
+    D,2027-03-01T09:00Z,open,london,2h,
+    C,2027-03-01T09:00Z,open,london,2h,
+    """
+  expected = """
+    Ticket  Calendar     Used      Left  Late     Deadline              Clock
+    C       london    3:00:00  -1:00:00  LATE     2027-03-01 11:00:00Z  running
+    D       london    3:00:00   1:00:00  earlier  2027-03-01 13:00:00Z  running
+    B       london    3:00:00  -1:00:00  LATE     2027-03-01 11:00:00Z  running
+    A       london    3:00:00  -1:00:00  LATE     2027-03-01 11:00:00Z  running
+
+    At 2027-03-01 12:00:00Z: 4 tickets, 3 late, 1 late earlier.
+    """
+  files: [NamedFile] = [("c.txt", london), ("e.csv", "{changes}\n"), ("t.csv", openings)]
+  expect run_tool("-c c.txt e.csv t.csv --at 2027-03-01T12:00Z", files) == printed(expected)
 }

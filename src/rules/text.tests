@@ -1,6 +1,6 @@
 // Quotes, line breaks and encodings, which must never hide a row or a line.
 import server/scenarios { CommandResult }
-import ../main { printed, refused, run_report, run_tool }
+import ../main { london, printed, refused, run_report, run_tool }
 import ../samples { header }
 
 test "a note may span lines, and a reason may be quoted" with scenarios {
@@ -68,6 +68,25 @@ test "a letter that isn't UTF-8 is a mistake, with its line" with scenarios {
   other = concat(["\n# F", latin_1_e_acute, "ri", latin_1_e_acute, "s"])
   expect run_tool("-c calendars -c other tickets", [("other", other)])
     == refused("other:2: {message}")
+}
+
+test "a form feed or a spare CR is accepted at either end of a calendar's line" with scenarios {
+  calendars = "calendar london\r\r\n  hours mon-fri 09:00-17:00\u{c}\n\u{c}  offset +00:00"
+  row = "A,2027-03-01T09:00Z,open,london,4h,"
+  expected = """
+    Ticket  Calendar     Used     Left  Late  Deadline              Clock
+    A       london    3:00:00  1:00:00  no    2027-03-01 13:00:00Z  running
+
+    At 2027-03-01 12:00:00Z: 1 ticket, 0 late.
+    """
+  expect run_report("2027-03-01T12:00Z", row, calendars) == printed(expected)
+}
+
+test "a form feed can't hide a holiday in a comment" with scenarios {
+  calendars = "{london}\n  # Closed\u{c}holiday 2027-03-01"
+  row = "A,2027-03-01T09:00Z,open,london,4h,"
+  expect run_report("2027-03-01T12:00Z", row, calendars)
+    == refused("c.txt:4: a line has to end in LF or CR LF, and not U+000C")
 }
 
 test "a Unicode line separator can't hide a holiday in a comment" with scenarios {
