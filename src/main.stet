@@ -6,10 +6,12 @@ import io
 import system
 import time
 import ./calendar_file { CalendarFiles, Definitions }
+import ./history { Histories }
+import ./listing
 import ./mistake { Mistake }
 import ./report
 import ./ticket { Ticket }
-import ./ticket_file { Histories }
+import ./ticket_file
 import ./times { Instant, Seconds }
 import ./warning
 
@@ -39,11 +41,11 @@ fn read_definitions(files: Files) -> Definitions {
 
 fn read_tickets(files: Files, defined: Definitions, now: Instant) -> List<Ticket> {
   var histories = Histories.new()
-  for file in files {
-    histories.add_file(defined, file.text(), io.read(file.path()))
+  for number, file in files {
+    ticket_file.read_into(edit histories, defined, number, file.text(), io.read(file.path()))
   }
 
-  histories.listed_at(now)
+  listing.listed_at(histories, now)
 }
 
 fn report_on_files(options: Options, now: Instant, window: Seconds?) -> Text {

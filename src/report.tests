@@ -6,6 +6,7 @@ import ./exports {
   Action, History, OddSeconds, Sketch, TickOfDay, clock_text, grant_at, is_away, is_on, moment_of,
   offset_text, tick_length,
 }
+import ./listing
 import ./samples
 
 type Tick = Int where 0 <= it <= 500
@@ -221,7 +222,7 @@ test "the report matches a model, for tickets that are mixed up in several files
     rows = listed
       .filter(history => history.opened <= now)
       .map(history => expected_row(home, away, history, now, has_priorities))
-    tickets = read.listed_at(moment_of(now).seconds())
+    tickets = listing.listed_at(read, moment_of(now).seconds())
     for window in windows_to_try(rows, now) {
       lines = report(tickets, moment_of(now).seconds(), has_priorities, window).lines()
       expect lines.map(line => line.words().list().join(" "))

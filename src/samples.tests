@@ -2,8 +2,9 @@
 import time
 import ./calendar { Calendar, OffsetChange }
 import ./calendar_file { CalendarFiles, Definitions }
+import ./history { Histories }
 import ./ticket { Ticket }
-import ./ticket_file { Histories }
+import ./ticket_file
 import ./times { Instant }
 import ./week { Shift, Week }
 
@@ -69,7 +70,10 @@ pub fn definitions_in(contents: [u8]) -> Definitions {
 // Reads ticket files, but doesn't yet check that each ticket's history makes sense.
 pub fn histories_in(defined: Definitions, files: [NamedFile]) -> Histories {
   var histories = Histories.new()
-  for (name, contents) in files { histories.add_file(defined, name, contents) }
+  for number, (name, contents) in files {
+    ticket_file.read_into(edit histories, defined, number, name, contents)
+  }
+
   histories
 }
 

@@ -1,14 +1,15 @@
 import ./samples { header, hour, london, tokyo, utc }
+import ./ticket { Event, Ticket }
 
-const opening = "A,2027-01-04T09:00Z,open,london,8h,"
+pub const opening = "A,2027-01-04T09:00Z,open,london,8h,"
 
-fn read_tickets(files: [Str]) -> List<Ticket> {
+pub fn read_tickets(files: [Str]) -> List<Ticket> {
   calendars = Map.of([london(), tokyo()], region => (region.name, Frozen.of(region)))
   defined = Definitions { calendars, priorities: Map() }
   samples.histories_in(defined, files.map(text => ("t", text))).tickets()
 }
 
-fn complaint(text: Str) -> Text {
+pub fn complaint(text: Str) -> Text {
   _ = read_tickets([text]) catch mistake { return mistake.describe() }
   "accepted"
 }
@@ -34,20 +35,6 @@ test "rows are put in time order, across files, with columns found by name" {
   expect read_tickets(["{later}\n", "{header}\n{opening}"]) == [expected]
 }
 
-test "within a second, fractions decide the order, and then the file does" {
-  tickets = read_tickets([
-    """
-      {header}
-      {opening}
-      A,2027-01-04T10:00:00.7Z,release,,,customer
-      A,2027-01-04T10:00:00.2Z,hold,,,customer
-      A,2027-01-04T10:00:00.7Z,hold,,,customer
-      """,
-  ])
-  expect tickets[0].events.map(event => event.change)
-    == [:hold("customer"), :release("customer"), :hold("customer")]
-}
-
 table BadRow | row: Str                              | message: Str {
   short      | "A,2027-01-05T09:00Z,resolve"         | "a row"
   no_id      | ",2027-01-05T09:00Z,resolve,,,"       | "the row names no ticket"
@@ -71,27 +58,6 @@ test "a mistake is reported with its line" {
   good = "{opening}\nA,2027-01-04T10:00Z,hold,,,customer\nA,2027-01-06T10:00Z,resolve,,,"
   expected = "t:5: {bad.message}"
   expect complaint("{header}\n{good}\n{bad.row}").first_bytes(expected.size) == expected
-}
-
-// Gives the open ticket these events, all at once. The first is on line 3.
-fn complaint_about(events: Str) -> Text {
-  rows = events.words().map(event => {
-    "A,2027-01-04T10:00Z,{event},,,{if event is "hold" | "release" { "parts" } else { "" }}"
-  })
-
-  complaint("{header}\n{opening}\n{rows.join("\n")}")
-}
-
-test "a hold that a resolution ended can be released once, or placed again" {
-  expect complaint_about("hold resolve release reopen") == "accepted"
-  expect complaint_about("hold resolve reopen resolve reopen release") == "accepted"
-  expect complaint_about("hold resolve hold reopen release") == "accepted"
-
-  not_held = "A isn't on hold for `parts`"
-  expect complaint_about("resolve release") == "t:4: {not_held}"
-  expect complaint_about("hold release resolve release") == "t:6: {not_held}"
-  expect complaint_about("hold resolve release reopen release") == "t:7: {not_held}"
-  expect complaint_about("hold resolve hold reopen hold") == "t:7: A is already on hold for `parts`"
 }
 
 expect complaint("") == "t:1: the header has no `ticket` column"
