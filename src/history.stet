@@ -43,9 +43,9 @@ spec fn events_of(history: [Row]) -> [Event] {
   earlier + [Event { at: last.at.to_parts().0, change }]
 }
 
-spec fn is_extended_at(history: [Row], at: (Int, Int), length: Int) -> Bool {
+spec fn is_extended_at(history: [Row], at: time.Timestamp, length: Int) -> Bool {
   any row in history {
-    row.at.to_parts() == at and row.entry is :change(:extend(added)) and added == length
+    row.at == at and row.entry is :change(:extend(added)) and added == length
   }
 }
 
@@ -56,7 +56,7 @@ spec fn can_follow(row: Row, earlier: [Row]) -> Bool {
     :hold(reason) => not is_held_for(events, reason)
     :release(reason) => is_unreleased(events, reason)
     :move(_) | :allow(_) => true
-    :extend(length) => not is_extended_at(earlier, row.at.to_parts(), length)
+    :extend(length) => not is_extended_at(earlier, row.at, length)
     :resolve => not is_resolved_after(events)
     :reopen => is_resolved_after(events)
   }
@@ -69,9 +69,7 @@ pub spec fn makes_sense(history: [Row]) -> Bool {
 spec fn has_each_extension_once(history: [Row]) -> Bool {
   every index, row in history {
     if row.entry is :change(:extend(_)) {
-      every other in history[..index] {
-        other.at.to_parts() != row.at.to_parts() or other.entry != row.entry
-      }
+      every other in history[..index] { other.at != row.at or other.entry != row.entry }
     }
   }
 }
@@ -99,7 +97,7 @@ pub fn in_time_order(rows: [Row]) -> List<Row> {
   claim result.sorted((a, b) => comes_before(a, b))
   claim keeps_ties(result, rows, (a, b) => comes_before(a, b))
 
-  rows.sorted_by(row => (row.at.to_parts(), row.entry is :change(_)))
+  rows.sorted_by(row => (row.at, row.entry is :change(_)))
 }
 
 fn assemble(id: Str, rows: [Row]) -> Ticket {
@@ -123,54 +121,73 @@ fn assemble(id: Str, rows: [Row]) -> Ticket {
   :opening(first_calendar, first_promise) =
     first.entry else fail first.place.mistake("{id} hasn't been opened by then")
 
-  var standing = Standing { own_calendar: first_calendar, priority: first_promise.priority }
+  var checker = Checker {
+    standing: Standing { own_calendar: first_calendar, priority: first_promise.priority },
+  }
+
   var events = List<Event>()
-  var ended = Set<Text>()  // The reasons of holds that a resolution ended, until they're released.
-  var extensions = Map<((Int, Int), Seconds), Place>()  // These go by their exact time and length.
   for index in 1..in_order.size {
     invariant makes_sense(in_order[..index]) and events == events_of(in_order[..index])
     invariant events.size == index - 1
-    invariant standing.has_stops_of(events)
-    invariant every reason: Text {
-      is_unreleased(events, reason) == (standing.holds.has(reason) or ended.has(reason))
-    }
-
-    invariant every at: (Int, Int), length: Seconds {
-      extensions.has((at, length)) == is_extended_at(in_order[..index], at, length)
-    }
+    invariant checker.has_seen(in_order[..index])
 
     row = in_order[index]
     :change(change) =
       row.entry else fail row.place.mistake("{id} was already opened at {first.place.describe()}")
-    if objection(standing, ended, change) is some(why) { fail row.place.mistake("{id} {why}") }
-    if change is :extend(length) {
-      key = (row.at.to_parts(), length)
-      if extensions.get(key) is some(other) { fail repeated_extension(id, row.place, other) }
-      extensions[key] = row.place
-    }
-
-    if change is :resolve { ended.add_all(standing.holds) }
-    if change is :release(reason) { ended.swap_remove(reason) }
-    standing.apply(change)
+    if checker.objection(change, row) is some(why) { fail row.place.mistake("{id} {why}") }
+    checker.accept(change, row)
     events.push(Event { at: times.instant_of(row.at), change })
   }
 
   Ticket { id, opened: times.instant_of(first.at), first_calendar, first_promise, events }
 }
 
-fn repeated_extension(id: Str, place: Place, other: Place) -> Mistake {
-  hint = if place == other { ", so is that file named twice?" } else { "" }
-  place.mistake("{id} already has this extension at {other.describe()}{hint}")
+// Two extensions are the same if their lengths are, and their times are to the nanosecond.
+data Extension { at: time.Timestamp, length: Seconds }
+
+// What has to be remembered of a ticket's earlier rows, to judge the next one.
+type Checker {
+  standing: Standing,
+  ended_holds: Set<Text> = Set(),  // A resolution ended these, and their releases may still come.
+  extensions: Map<Extension, Place> = Map(),
 }
 
-// Says why a change makes no sense, which suggests that a row is missing, repeated or mistyped.
-fn objection(standing: Standing, ended: Set<Text>, change: Change) -> Text? {
+spec fn Checker.has_seen(self, history: [Row]) -> Bool {
+  events = events_of(history)
+  @standing.has_stops_of(events)
+    and every reason: Text { is_unreleased(events, reason) == @awaits_release(reason) }
+    and every extension: Extension {
+      @extensions.has(extension) == is_extended_at(history, extension.at, extension.length)
+    }
+}
+
+fn Checker.awaits_release(self, reason: Str) -> Bool {
+  @standing.holds.has(reason) or @ended_holds.has(reason)
+}
+
+// Says why a row's change makes no sense, which suggests that a row is missing, repeated or
+// mistyped.
+fn Checker.objection(self, change: Change, row: Row) -> Text? {
   match change {
-    :hold(reason) if standing.holds.has(reason) => "is already on hold for `{reason}`"
-    :release(reason) if not standing.holds.has(reason) and not ended.has(reason) =>
-      "isn't on hold for `{reason}`"
-    :resolve if standing.is_resolved => "is already resolved"
-    :reopen if not standing.is_resolved => "isn't resolved, so it can't be reopened"
+    :hold(reason) if @standing.holds.has(reason) => "is already on hold for `{reason}`"
+    :release(reason) if not @awaits_release(reason) => "isn't on hold for `{reason}`"
+    :resolve if @standing.is_resolved => "is already resolved"
+    :reopen if not @standing.is_resolved => "isn't resolved, so it can't be reopened"
+    :extend(length) if @extensions.get(Extension { at: row.at, length }) is some(other) => {
+      hint = if row.place == other { ", so is that file named twice?" } else { "" }
+      "already has this extension at {other.describe()}{hint}"
+    }
     else => none
   }
+}
+
+fn Checker.accept(edit self, change: Change, row: Row) {
+  match change {
+    :resolve => @ended_holds.add_all(@standing.holds)
+    :release(reason) => _ = @ended_holds.swap_remove(reason)
+    :extend(length) => @extensions[Extension { at: row.at, length }] = row.place
+    :hold(_) | :move(_) | :reopen | :allow(_) => {}
+  }
+
+  @standing.apply(change)
 }
