@@ -7,11 +7,23 @@ import ./ticket { Standing, Ticket }
 import ./timer { Deadline, Reading }
 import ./times { Instant, Seconds, format_length }
 
-const headings: List<Text> = [
-  "Ticket", "Calendar", "Priority", "Used", "Left", "Late", "Deadline", "Clock",
-]
+// The report's columns, from left to right.
+table Column | heading: Str | alignment: unicode.Align {
+  ticket     | "Ticket"     | :left
+  calendar   | "Calendar"   | :left
+  priority   | "Priority"   | :left
+  used       | "Used"       | :right
+  left       | "Left"       | :right
+  late       | "Late"       | :left
+  deadline   | "Deadline"   | :left
+  clock      | "Clock"      | :left
+}
 
-const priority_column = 2
+// A ticket's cells, with one for each column that's shown.
+type Cells = List<Text>
+
+// `late_earlier` counts the tickets that were late once, but aren't now.
+data Table { rows: List<Cells>, late: Size, late_earlier: Size }
 
 // With no window, this is the full report.
 pub fn report(
@@ -22,12 +34,13 @@ pub fn report(
 ) -> Text {
   claim terminates
 
-  (rows, late, late_earlier) = match window {
-    some(length) => tabulate(due.due_within(tickets, now, length), now)
-    none => tabulate(tickets, now)
+  columns = Column.all.filter(column => shows_priorities or column != :priority)
+  Table { rows, late, late_earlier } = match window {
+    some(length) => tabulate(due.due_within(tickets, now, length), now, columns)
+    none => tabulate(tickets, now, columns)
   }
 
-  shown = rows.size - 1
+  shown = rows.size
   opened = tickets.count(ticket => ticket.opened <= now)
   var summary = "At {times.format_instant(now, 0)}: {shown.with_noun("ticket", "tickets")}, {late.with_commas()} late"
   if late_earlier > 0 { summary.add(", {late_earlier.with_commas()} late earlier") }
@@ -36,18 +49,22 @@ pub fn report(
     summary.add(", and {(tickets.size - opened).with_commas()} more not yet opened")
   }
 
-  "{lay_out(rows, shows_priorities)}\n{summary}.\n"
+  "{lay_out(rows, columns)}\n{summary}.\n"
 }
 
-fn lay_out(take rows: List<List<Text>>, shows_priorities: Bool) -> Text {
-  proved require every row in rows { row.size == headings.size }
+fn lay_out(take rows: List<Cells>, columns: [Column]) -> Text {
+  proved require every row in rows { row.size == columns.size }
 
-  if shows_priorities {
-    return unicode.format_table(rows, [:left, :left, :left, :right, :right])
-  }
+  unicode.format_table(under_headings(rows, columns), columns.map(column => column.alignment))
+}
 
-  for edit row in rows { row.remove(priority_column) }
-  unicode.format_table(rows, [:left, :left, :right, :right])
+fn under_headings(take rows: List<Cells>, columns: [Column]) -> List<List<Text>> {
+  claim result.size == 1 + (old rows).size and result[1..] == old rows
+  claim result[0].size == columns.size
+  claim every place, column in columns { result[0][place] == column.heading }
+
+  rows.insert(0, columns.map(column => column.heading))
+  rows
 }
 
 spec fn opened_by(tickets: [Ticket], now: Int) -> [Ticket] {
@@ -58,81 +75,77 @@ spec fn was_only_late_earlier(ticket: Ticket, now: Int) -> Bool {
   ticket.was_late_before(now) and not ticket.is_late_at(now)
 }
 
-spec fn shows_figures(row: [Text], ticket: Ticket, now: Int) -> Bool {
-  [_, calendar_name, priority, used, left, _, _, _] = row else return false
-  seconds = ticket.used_by(now)
-  calendar_name == ticket.calendar_at(now).name
-    and priority == (ticket.priority_at(now)?.name else "-")
-    and used == format_length(seconds)
-    and left
-      == if ticket.is_late_at(now) {
-        "-{format_length(seconds - ticket.allowance_at(now))}"
-      } else {
-        format_length(ticket.allowance_at(now) - seconds)
-      }
+// What a cell has to say, in terms of the ticket's history.
+spec fn is_right_cell(text: Text, column: Column, ticket: Ticket, now: Int) -> Bool {
+  used = ticket.used_by(now)
+  match column {
+    :ticket => text == ticket.id
+    :calendar => text == ticket.calendar_at(now).name
+    :priority => text == (ticket.priority_at(now)?.name else "-")
+    :used => text == format_length(used)
+    :left if ticket.is_late_at(now) => text == "-{format_length(used - ticket.allowance_at(now))}"
+    :left => text == format_length(ticket.allowance_at(now) - used)
+    :late if ticket.is_late_at(now) => text == "LATE"
+    :late if ticket.was_late_before(now) => text == "earlier"
+    :late => text == "no"
+    :deadline | :clock => true  // These are only tested.
+  }
 }
 
-// Returns the table's rows, headings first, the number of late tickets, and the number of others
-// that were late earlier.
-fn tabulate(tickets: [Ticket], now: Instant) -> (List<List<Text>>, Size, Size) {
+fn tabulate(tickets: [Ticket], now: Instant, columns: [Column]) -> Table {
   spec listed = opened_by(tickets, now)
-  claim result.0.size == 1 + listed.size
-  claim result.0[0] == headings
+  claim result.rows.size == listed.size
   claim every index, ticket in listed {
-    result.0[1 + index] == cells(ticket.id, timer.read_timer(ticket, now), now)
+    result.rows[index] == cells(ticket.id, timer.read_timer(ticket, now), now, columns)
   }
 
-  // No ticket is called late unless it is, and no late ticket is missed.
+  // The figures that are shown are the ticket's own, each in its column. No ticket is called late
+  // unless it is, and no late ticket is missed.
   claim every index, ticket in listed {
-    result.0[1 + index] is [id, _, _, _, _, verdict, _, _]
-      and id == ticket.id
-      and verdict
-        == if ticket.is_late_at(now) {
-          "LATE"
-        } else if ticket.was_late_before(now) {
-          "earlier"
-        } else {
-          "no"
-        }
+    result.rows[index].size == columns.size and every place, column in columns {
+      is_right_cell(result.rows[index][place], column, ticket, now)
+    }
   }
 
-  // The figures that are shown are the ticket's own, each in its column.
-  claim every index, ticket in listed { shows_figures(result.0[1 + index], ticket, now) }
+  claim result.late == listed.count(ticket => ticket.is_late_at(now))
+  claim result.late_earlier == listed.count(ticket => was_only_late_earlier(ticket, now))
 
-  claim result.1 == listed.count(ticket => ticket.is_late_at(now))
-  claim result.2 == listed.count(ticket => was_only_late_earlier(ticket, now))
-
-  var rows: List<List<Text>> = [headings], late = 0, late_earlier = 0
+  var rows = List<Cells>(), late = 0, late_earlier = 0
   for done, ticket in tickets {
     spec so_far = opened_by(tickets[..done], now)
 
-    invariant rows.size == 1 + so_far.size and rows[0] == headings
+    invariant rows.size == so_far.size
     invariant late == so_far.count(earlier => earlier.is_late_at(now))
     invariant late_earlier == so_far.count(earlier => was_only_late_earlier(earlier, now))
     invariant every index, earlier in so_far {
-      rows[1 + index] == cells(earlier.id, timer.read_timer(earlier, now), now)
+      rows[index] == cells(earlier.id, timer.read_timer(earlier, now), now, columns)
     }
 
     if ticket.opened > now { continue }
     reading = timer.read_timer(ticket, now)
     if reading.is_late { late += 1 } else if reading.was_late { late_earlier += 1 }
-    rows.push(cells(ticket.id, reading, now))
+    rows.push(cells(ticket.id, reading, now, columns))
   }
 
-  (rows, late, late_earlier)
+  Table { rows, late, late_earlier }
 }
 
-fn cells(id: Str, reading: Reading, now: Instant) -> List<Text> {
-  [
-    id,
-    reading.standing.calendar().name,
-    reading.standing.priority?.name else no_priority,
-    format_length(reading.used),
-    if reading.left < 0 { "-{format_length(-reading.left)}" } else { format_length(reading.left) },
-    if reading.is_late { "LATE" } else if reading.was_late { "earlier" } else { "no" },
-    describe_deadline(reading.deadline, reading.standing.calendar()),
-    describe_clock(reading.standing, now),
-  ]
+fn cells(id: Str, reading: Reading, now: Instant, columns: [Column]) -> Cells {
+  columns.map(column => cell(column, id, reading, now))
+}
+
+fn cell(column: Column, id: Str, reading: Reading, now: Instant) -> Text {
+  match column {
+    :ticket => id
+    :calendar => reading.standing.calendar().name
+    :priority => reading.standing.priority?.name else no_priority
+    :used => format_length(reading.used)
+    :left if reading.left < 0 => "-{format_length(-reading.left)}"
+    :left => format_length(reading.left)
+    :late => if reading.is_late { "LATE" } else if reading.was_late { "earlier" } else { "no" }
+    :deadline => describe_deadline(reading.deadline, reading.standing.calendar())
+    :clock => describe_clock(reading.standing, now)
+  }
 }
 
 fn describe_deadline(deadline: Deadline, calendar: Calendar) -> Text {
@@ -160,41 +173,46 @@ fn describe_clock(standing: Standing, now: Instant) -> Text {
 // No change of allowance hides a missed deadline.
 pub proof fn late_stays_marked(ticket: Ticket, past: Instant, now: Instant) {
   require ticket.opened <= past < now
-  claim if cells(ticket.id, timer.read_timer(ticket, past), past) is [_, _, _, _, _, "LATE", _, _] {
-    cells(ticket.id, timer.read_timer(ticket, now), now)
-      is [_, _, _, _, _, "LATE" | "earlier", _, _]
+  claim if cell(:late, ticket.id, timer.read_timer(ticket, past), past) == "LATE" {
+    cell(:late, ticket.id, timer.read_timer(ticket, now), now) is "LATE" | "earlier"
   }
 }
 
 // A ticket that has a priority never looks like one that has none.
 pub proof fn dash_means_no_priority(ticket: Ticket, now: Instant) {
   require ticket.opened <= now
-  claim (cells(ticket.id, timer.read_timer(ticket, now), now) is [_, _, "-", _, _, _, _, _])
+  claim (cell(:priority, ticket.id, timer.read_timer(ticket, now), now) == "-")
     == (ticket.priority_at(now) is none)
 }
 
 // A listed ticket has the same cells as in the full report.
-pub proof fn window_keeps_cells(tickets: [Ticket], now: Instant, window: Seconds) {
-  claim every row in tabulate(due.due_within(tickets, now, window), now).0 {
-    tabulate(tickets, now).0.has(row)
+pub proof fn window_keeps_cells(
+  tickets: [Ticket],
+  now: Instant,
+  window: Seconds,
+  columns: [Column],
+) {
+  claim every row in tabulate(due.due_within(tickets, now, window), now, columns).rows {
+    tabulate(tickets, now, columns).rows.has(row)
   }
 
   if due.due_within(tickets, now, window) returns listed
-      and tabulate(listed, now) returns (rows, _, _)
-      and tabulate(tickets, now) returns (all_rows, _, _) {
+      and tabulate(listed, now, columns) returns handover
+      and tabulate(tickets, now, columns) returns full {
     prove every ticket in opened_by(listed, now) { opened_by(tickets, now).count_of(ticket) > 0 }
     prove every index, ticket in opened_by(listed, now) {
       any place, other in opened_by(tickets, now) {
-        identical(other, ticket) and all_rows[1 + place] == rows[1 + index]
+        identical(other, ticket) and full.rows[place] == handover.rows[index]
       }
     }
   }
 }
 
 // What happens after `now` changes no cell of a ticket's row.
-pub proof fn later_events_keep_row(a: Ticket, b: Ticket, now: Instant) {
+pub proof fn later_events_keep_row(a: Ticket, b: Ticket, now: Instant, column: Column) {
   require a.opened <= now and a.agrees_until(b, now)
-  claim cells(a.id, timer.read_timer(a, now), now) == cells(b.id, timer.read_timer(b, now), now)
+  claim cell(column, a.id, timer.read_timer(a, now), now)
+    == cell(column, b.id, timer.read_timer(b, now), now)
 
   timer.later_events_keep_reading(a, b, now)
   same_clock(timer.read_timer(a, now).standing, timer.read_timer(b, now).standing, now)
