@@ -1,24 +1,10 @@
 // The rules that compare two readings of a timer, and then the lemmas that the proofs use.
 part of timer
 
-// A move, a change of priority or allowance, or any other event, leaves alone the time that was
-// used up to it.
-pub proof fn events_keep_time_used(before: Ticket, after: Ticket, event: Event, moment: Int) {
-  require after.opened == before.opened and after.first_calendar == before.first_calendar
-  require after.first_promise == before.first_promise
-  require after.events == before.events + [event] and moment <= event.at
-  decreases moment - before.opened
-  claim after.used_by(moment) == before.used_by(moment)
-
-  if before.opened < moment {
-    events_keep_time_used(before, after, event, moment - 1)
-    prove after.events_by(moment - 1) == before.events_by(moment - 1)
-  }
-}
-
-// No change of priority or allowance rewrites the seconds already used, wherever in a history it
-// is. They depend only on what happened before `now`, and not even on that second's own events.
-pub proof fn changes_keep_time_used(a: Ticket, b: Ticket, now: Instant) {
+// No move, change of priority or allowance, or other event rewrites the seconds already used,
+// wherever in a history it is. They depend only on what happened before `now`, and not even on that
+// second's own events.
+pub proof fn events_keep_time_used(a: Ticket, b: Ticket, now: Instant) {
   require a.opened <= now and a.agrees_until(b, now - 1)
   claim read_timer(a, now).used == read_timer(b, now).used
 
