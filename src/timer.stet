@@ -84,8 +84,7 @@ spec fn is_right_deadline(reading: Reading, ticket: Ticket, now: Int) -> Bool {
   }
 }
 
-// The allowance is the one at the named moment, since a cut can put the deadline before its own
-// row.
+// `allowance` is the one at the named moment, since a cut can put the deadline before its own row.
 type Timer {
   allowance: TotalSeconds,
   standing: Standing,
@@ -126,15 +125,39 @@ fn replay(ticket: Ticket, now: Instant) -> Timer {
     // The figures are right up to the last event that has been replayed.
     invariant timer.allowance == allowances[past] and timer.is_right_at(ticket, since)
 
-    timer.run(ticket, index, allowances[index], since, event.at)
+    timer.run(Span {
+      from: since,
+      to: event.at,
+      in_force: allowances[index],
+      ticket: proof_only(ticket),
+      count: proof_only(index),
+    })
+
     timer.standing.apply(event.change)
     since = event.at
   }
 
   proof events_by_is_prefix(ticket, past, now)
-  timer.run(ticket, past, allowances[past], since, now)
+  timer.run(Span {
+    from: since,
+    to: now,
+    in_force: allowances[past],
+    ticket: proof_only(ticket),
+    count: proof_only(past),
+  })
+
   timer
 }
+
+// A span of time in which nothing happens to a ticket, and the allowance that's in force during it.
+// Only the proofs use `ticket`, and the `count` of its events that come before the span.
+data Span {
+  from: Instant,
+  to: Instant,
+  in_force: TotalSeconds,
+  ticket: ProofOnly<Ticket>,
+  count: ProofOnly<Size>,
+} where from <= to
 
 // Whether all of `from..to` comes after the first `count` events, and before the others.
 spec fn is_between_events(ticket: Ticket, count: Int, from: Int, to: Int) -> Bool {
@@ -143,51 +166,61 @@ spec fn is_between_events(ticket: Ticket, count: Int, from: Int, to: Int) -> Boo
     and (count == ticket.events.size or to <= ticket.events[count].at)
 }
 
-// Lets a span pass in which nothing happens to the ticket, after its first `count` events.
-// `in_force` is the allowance during that span.
-fn Timer.run(
-  edit self,
-  ticket: Ticket,
-  count: Size,
-  in_force: TotalSeconds,
-  from: Instant,
-  to: Instant,
-) {
-  require from <= to
-  proved require ticket.opened <= from and is_between_events(ticket, count, from, to)
-  proved require @standing.follows(ticket, ticket.events[..count])
-  proved require in_force == allowance_after(ticket.first_promise, ticket.events[..count])
-  proved require @is_right_at(ticket, from)
-  claim @is_right_at(ticket, to)
+spec fn Timer.is_at_start_of(self, span: Span) -> Bool {
+  Span { from, to, in_force, ticket, count } = span
+  ticket.opened <= from
+    and is_between_events(ticket, count, from, to)
+    and in_force == allowance_after(ticket.first_promise, ticket.events[..count])
+    and @standing.follows(ticket, ticket.events[..count])
+    and @is_right_at(ticket, from)
+}
+
+// Lets the span pass.
+fn Timer.run(edit self, span: Span) {
+  proved require @is_at_start_of(span)
+  claim @is_right_at(span.ticket, span.to)
     and identical(@standing, old @standing)
     and @allowance == old @allowance
 
   // Between two events, the time used grows by the calendar's working time, or not at all.
-  proof used_between_events(ticket, count, @standing, from, to)
-  left = @allowance - @used
-  @used += @standing.counted_seconds(from, to)
-  if left > 0 and @used >= @allowance {
-    moment =
-      @standing.calendar().moment_after(from, Int(left)) else panic("that much time has passed")
-    if to < moment {
-      proof calendar.counts_add_up(@standing.calendar(), from, to, moment - 1)
-    }
+  proof used_between_events(span.ticket, span.count, @standing, span.from, span.to)
+  used = @used + @standing.counted_seconds(span.from, span.to)
+  ran_out = if @used < @allowance <= used { @running_out_in(span) } else { @ran_out }
+  @was_late = @was_late or @is_late_in(span, used)
+  @ran_out = ran_out
+  @used = used
+}
 
-    proof used_between_events(ticket, count, @standing, from, moment)
-    proof used_between_events(ticket, count, @standing, from, moment - 1)
-    @ran_out = moment
+// Returns the moment in the span at which the named moment's allowance is used up.
+fn Timer.running_out_in(self, span: Span) -> Instant {
+  proved require @is_at_start_of(span) and @used < @allowance <= span.ticket.used_by(span.to)
+  claim result <= span.to and span.ticket.runs_out_at(@allowance, result)
+
+  proof used_between_events(span.ticket, span.count, @standing, span.from, span.to)
+  left = Int(@allowance - @used)
+  moment =
+    @standing.calendar().moment_after(span.from, left) else panic("that much time has passed")
+  if span.to < moment {
+    proof calendar.counts_add_up(@standing.calendar(), span.from, span.to, moment - 1)
   }
+
+  proof used_between_events(span.ticket, span.count, @standing, span.from, moment)
+  proof used_between_events(span.ticket, span.count, @standing, span.from, moment - 1)
+  moment
+}
+
+// Whether the report for any second of the span would have said `LATE`. That goes by the allowance
+// that was in force then. `used` is the time that's used by the span's end.
+fn Timer.is_late_in(self, span: Span, used: Seconds) -> Bool {
+  proved require @is_at_start_of(span) and used == span.ticket.used_by(span.to)
+  claim span.ticket.was_late_before(span.to) == (@was_late or result)
 
   // The time used only grows, so a ticket that's late in any second of the span is late in the
   // last. That one starts at `to - 1`, and a report for it doesn't count the second itself.
-  proof late_between_events(ticket, count, from, to)
-  if from < to {
-    proof used_between_events(ticket, count, @standing, to - 1, to)
-  }
-
-  if from < to and not @was_late and @used > in_force {
-    @was_late = @used - @standing.counted_seconds(to - 1, to) > in_force
-  }
+  proof late_between_events(span.ticket, span.count, span.from, span.to)
+  if span.from == span.to { return false }
+  proof used_between_events(span.ticket, span.count, @standing, span.to - 1, span.to)
+  used > span.in_force and used - @standing.counted_seconds(span.to - 1, span.to) > span.in_force
 }
 
 fn Timer.deadline(self, left: TimeLeft, now: Instant) -> Deadline {
