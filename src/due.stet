@@ -1,7 +1,7 @@
 // Chooses the tickets that `--due-within` lists, and their order.
 import ./ticket { Ticket }
-import ./timer { Reading }
-import ./times { Instant, Seconds, last_instant }
+import ./timer { Reading, no_deadline }
+import ./times { Instant, Seconds }
 
 type Rank = (Bool, Int)
 
@@ -41,7 +41,7 @@ pub fn due_within(tickets: [Ticket], now: Instant, window: Seconds) -> List<Tick
       tickets[..done].filter(earlier => is_listed(earlier, now, window)),
     )
     invariant every pair in chosen {
-      pair.0 == (pair.1.is_resolved_at(now), pair.1.due_at(now) else (last_instant + 1))
+      pair.0 == (pair.1.is_resolved_at(now), pair.1.due_at(now) else no_deadline)
     }
 
     if ticket.opened > now { continue }
@@ -63,7 +63,7 @@ fn needs_attention(reading: Reading, now: Instant, window: Seconds) -> Bool {
 
 // Unresolved tickets come first, and then earlier deadlines. One that isn't a moment comes last.
 fn rank(reading: Reading) -> Rank {
-  (reading.standing.is_resolved, reading.deadline.moment() else (last_instant + 1))
+  (reading.standing.is_resolved, reading.deadline.moment() else no_deadline)
 }
 
 // No unresolved ticket is left out if its time could run out by the window's end.

@@ -121,10 +121,7 @@ fn assemble(id: Str, rows: [Row]) -> Ticket {
   :opening(first_calendar, first_promise) =
     first.entry else fail first.place.mistake("{id} hasn't been opened by then")
 
-  var checker = Checker {
-    standing: Standing { own_calendar: first_calendar, priority: first_promise.priority },
-  }
-
+  var checker = Checker { standing: Standing.at_opening(first_calendar, first_promise) }
   var events = List<Event>()
   for index in 1..in_order.size {
     invariant makes_sense(in_order[..index]) and events == events_of(in_order[..index])

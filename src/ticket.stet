@@ -210,7 +210,7 @@ pub fn Ticket.allowances(self) -> List<TotalSeconds> {
 pub fn Ticket.standing_at(self, now: Instant) -> Standing {
   claim result.follows(self, @events_by(now))
 
-  var standing = Standing { own_calendar: @first_calendar, priority: @first_promise.priority }
+  var standing = Standing.at_opening(@first_calendar, @first_promise)
   for index, event in @events {
     invariant standing.follows(self, @events[..index].filter(earlier => earlier.at <= now))
 
@@ -226,6 +226,10 @@ pub data Standing {
   priority: Frozen<Priority>?,
   holds: Set<Text> = Set(),
   is_resolved: Bool = false,
+}
+
+pub fn Standing.at_opening(calendar: Frozen<Calendar>, promise: Promise) -> Standing {
+  Standing { own_calendar: calendar, priority: promise.priority }
 }
 
 pub spec fn Standing.follows(self, ticket: Ticket, events: [Event]) -> Bool {

@@ -19,6 +19,9 @@ pub fn Deadline.moment(self) -> Instant? {
   }
 }
 
+// This stands in for a deadline that isn't a moment, and comes after every one that is.
+pub const no_deadline = last_instant + 1
+
 type TimeLeft = i128 where it >= first_instant - last_instant
 
 pub data Reading {
@@ -110,10 +113,7 @@ fn replay(ticket: Ticket, now: Instant) -> Timer {
   var since = ticket.opened
   var timer = Timer {
     allowance: allowances[past],
-    standing: Standing {
-      own_calendar: ticket.first_calendar,
-      priority: ticket.first_promise.priority,
-    },
+    standing: Standing.at_opening(ticket.first_calendar, ticket.first_promise),
     used: 0,
     ran_out: if allowances[past] == 0 { since } else { none },
   }

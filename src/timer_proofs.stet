@@ -50,7 +50,7 @@ pub proof fn deadline_is_due_at(ticket: Ticket, now: Instant, reading: Reading) 
   claim reading.deadline.moment() == ticket.due_at(now)
 
   // The forecast only grows, so the allowance isn't used up at any earlier moment.
-  end = reading.deadline.moment() else (last_instant + 1)
+  end = reading.deadline.moment() else no_deadline
   prove every moment in ticket.opened..end {
     ticket.forecast_used_by(moment, now) < ticket.allowance_at(now)
   } by {
