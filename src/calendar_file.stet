@@ -1,6 +1,7 @@
 // Reads files of calendars and priorities. README.md describes the format.
 import time
 import ./calendar { Calendar, OffsetChange }
+import ./file_text
 import ./mistake { Place }
 import ./promise { Priority, PriorityName, Promise }
 import ./times { Instant, Seconds }
@@ -39,11 +40,13 @@ pub fn CalendarFiles.add_file(edit self, file: Str, contents: [u8]) {
   claim terminates
   claim if succeeds { is_utf8(contents) }
 
-  text = mistake.read_utf8(file, contents)
+  text = file_text.read_utf8(file, contents)
   var drafts = List<Draft>()
   for index, line in text.trim_prefix("\u{feff}").lines() {
     place = Place { file, line: index + 1 }
-    mistake.refuse_line_breaks(line.trim(), place)
+
+    // Trimming lets a form feed or a spare CR through at either end, where it can't hide anything.
+    file_text.refuse_line_breaks(line.trim(), place)
     words = line.cut('#').0.words().list()
     if words.is_empty() { continue }
     if words[0] == "calendar" {

@@ -2,6 +2,7 @@
 import csv
 import unicode
 import ./calendar_file { Definitions }
+import ./file_text
 import ./history { Entry, Histories, Row }
 import ./mistake { Mistake, Place }
 import ./promise { Promise }
@@ -33,7 +34,7 @@ pub fn read_into(
   claim terminates
   claim if succeeds { is_utf8(contents) }
 
-  text = mistake.read_utf8(file, contents)
+  text = file_text.read_utf8(file, contents)
 
   // `named_reader` would refuse any repeated name, even of a column that isn't used.
   var reader = csv.reader(text, ','), names = List<Text>()
@@ -85,7 +86,7 @@ fn read_header(headings: [Text], place: Place) -> List<Text> {
   }
 
   // Only the header needs this, since two rows that run together have too many cells.
-  for line in headings.join(",").lines() { mistake.refuse_line_breaks(line, place) }
+  for line in headings.join(",").lines() { file_text.refuse_line_breaks(line, place) }
 
   names = headings.map(heading => unicode.trim(heading).lower_ascii())
   for column in Column.all {
@@ -112,7 +113,7 @@ fn refuse_hidden_rows(names: [Text], row: [Text], place: Place) {
 
     // Pasted text often has an unusual break, which hides no row unless a row's commas are there.
     has_room_for_row = cell.bytes.count(byte => byte == ',') >= names.size - 1
-    if cell.has('\n') or (has_room_for_row and cell.chars.any(mistake.is_unusual_break)) {
+    if cell.has('\n') or (has_room_for_row and cell.chars.any(file_text.is_unusual_break)) {
       fail place.mistake(
         "the `{column.name}` cell runs over more than one line, so look for a stray quote"
       )
