@@ -1,13 +1,26 @@
 # ticket-timer
 
-Works out each support ticket's working time used, time left and deadline, for any moment that you
-name. It handles regional calendars, overlapping holds, moves from one calendar to another,
-priorities and extensions.
+A help desk promises to resolve each ticket within so many working hours, and this command tells its
+manager when those hours run out. For any moment that you name, it reports each ticket's working
+time used, time left and deadline. It allows for regional calendars, overlapping holds, moves from
+one calendar to another, priorities and extensions.
+
+Before you rely on a report, read [What can hide a late ticket](#what-can-hide-a-late-ticket).
+
+## Making a report
+
+The command reads two kinds of file. A [calendar file](#calendars) gives each region's weekly
+opening hours, holidays and offsets from universal time. A [ticket file](#ticket-histories) is a CSV
+file with a row for each thing that happened to a ticket, such as its opening or a hold. A ticket's
+opening names its calendar and its *allowance*, which is the working time that it was promised.
+
+The folder examples/ has files of both kinds. To build the command and try it on them, run this from
+the top of the project:
 
     stet build -o tmp/ticket-timer
     tmp/ticket-timer -c examples/calendars.txt examples/tickets.csv --at 2027-03-25T15:00Z
 
-prints
+It prints this report:
 
     Ticket  Calendar     Used      Left  Late  Deadline                                  Clock
     T-1     london    2:00:00   6:00:00  no    2027-03-30 13:00:00+01:00                 running
@@ -21,17 +34,47 @@ prints
 Without `--at`, the report is for the present. You can repeat `-c`, and name several ticket files.
 Every time, here and in the files, needs an offset or `Z`, and may leave out its seconds.
 
-Left, `LATE` and Deadline go by the allowance in force at the named moment. The deadline is the
-first moment at which the whole of it is used, in the local time of the calendar that the clock now
-follows. Events after the named second play no part. A ticket on hold has no fixed deadline, so it
-shows the one that it would have if every hold ended at that moment. A deadline that has been
-reached stays put, unless the allowance changes. `met` means that the ticket is resolved and has
-time left. `earlier` means that it isn't late now, but a report for some earlier second would have
-said `LATE`. The last line counts those apart from the late ones.
+Events after the named second play no part, so the report goes by the allowance in force then.
+
+- **Used** is the working time that has counted, and **Left** is the rest of the allowance.
+- **Late** says `LATE` if more than the allowance has been used. It says `earlier` if the ticket
+  isn't late now, but a report for some earlier second would have said `LATE`. The last line counts
+  those apart from the late ones.
+- **Deadline** is the first moment at which the whole allowance is used, in the local time of the
+  calendar that the clock now follows. Once it's reached it stays put, unless the allowance changes.
+  A ticket on hold shows the deadline that it would have if every hold ended at the named moment.
+  `met` means that the ticket is resolved and has time left.
+- **Clock** says whether time is counting, or else why not.
 
 The exit code is 0 for a report, even with late tickets, 1 for a mistake in a file, 2 for a wrong
 command line or a file that can't be read, and 3 if the report couldn't be written. A closed pipe,
 as with `| head`, ends it quietly with 141.
+
+## What can hide a late ticket
+
+The program refuses the mistakes that it can see. It can't see these, so they give a report that
+looks good.
+
+- **A calendar may be missing dates.** The last offset lasts forever, so list clock changes and
+  holidays as far ahead as your deadlines reach. There's a [warning](#calendars) for a calendar that
+  has run out, but one date in a year is enough to silence it, and a calendar with no dates never
+  gets it.
+- **Hours may be on the 12-hour clock.** A span by itself can't be checked, so a lone `09:00-05:00`
+  is a shift of 20 hours.
+- **The files may have changed.** The program remembers nothing between runs, so editing a priority
+  or a calendar, or adding a backdated row, can erase a missed deadline. Editing a priority changes
+  every ticket that ever had it. When a promise changes, give it a new priority's name, such as
+  `normal-2028`, and keep the old line.
+- **An export may have its newest row first.** A ticket's events with the same time are taken in the
+  order of their rows, so reverse such a file, and keep its header on top.
+- **An export may be unfinished.** One that's cut short or still being written can pass for a whole
+  file, and give a report with tickets missing. Write it under another name, and rename it into
+  place once it's finished.
+- **Stray quotes may be taken for a note.** In a column that the program doesn't use, a cell may
+  span lines. If one stray quote starts a cell there and another ends a later one, the rows between
+  are read as part of the note, and are missing from the report with no warning.
+- **A row's date may be mistyped.** A release that's dated next year, say, leaves its ticket on hold
+  until then.
 
 ## What's due next
 
@@ -40,7 +83,7 @@ For a handover, `--due-within LENGTH` leaves out the tickets that you needn't wo
     tmp/ticket-timer -c examples/calendars.txt examples/tickets.csv --at 2027-03-25T15:00Z \
       --due-within 16h
 
-prints
+That lists two of the five:
 
     Ticket  Calendar     Used      Left  Late  Deadline                   Clock
     T-4     london    8:00:00  -4:00:00  LATE  2027-03-25 11:00:00Z       running
@@ -62,6 +105,8 @@ tickets, and then any that were left out.
 
 ## Calendars
 
+A calendar file may hold several calendars, each written like this:
+
     calendar london
       hours mon-fri 09:00-12:30 13:30-17:00
       hours sat,sun 22:00-06:00      # These run into the next morning.
@@ -71,8 +116,12 @@ tickets, and then any that were left out.
       offset +00:00 from 2027-10-31T01:00Z
 
 Hours and holidays are local, on the 24-hour clock, and a whole day is `00:00-24:00`. A calendar
-needs some hours, and one `offset` with no `from`, which applies before the dated ones. The last
-offset lasts forever, so list clock changes and holidays as far ahead as your deadlines reach.
+needs some hours, and one `offset` with no `from`, which applies before the dated ones.
+
+Each span starts on the days that its line names. So a night shift with a break takes two lines,
+such as `hours mon-fri 22:00-02:00` and `hours tue-sat 03:00-06:00`. A span that starts earlier than
+the one before it on the same line is a mistake, which catches an afternoon on the 12-hour clock, as
+in `09:00-12:30 01:30-05:00`. Spans may overlap, and separate lines may be in any order.
 
 If a calendar's latest holiday or offset change is in an earlier year than the named moment, and an
 unresolved ticket follows it at that moment, you get one line on standard error:
@@ -80,46 +129,30 @@ unresolved ticket follows it at that moment, you get one line on standard error:
     ticket-timer: warning: calendar `london` has no holiday or offset change after 2027
 
 The report and the exit code stay the same, and `--due-within` makes no difference. A moment's year
-goes by universal time, and a calendar with no dates never warns. **One date in a year is enough to
-silence the warning**, so it can't tell you that the rest of that year's dates are missing.
-
-Each span starts on the days that its line names. So a night shift with a break takes two lines,
-such as `hours mon-fri 22:00-02:00` and `hours tue-sat 03:00-06:00`.
-
-A span that starts earlier than the one before it on the same line is a mistake, which catches an
-afternoon on the 12-hour clock, as in `09:00-12:30 01:30-05:00`. Spans may overlap, and separate
-lines may be in any order. A span by itself can't be checked, so **a lone `09:00-05:00` is a shift
-of 20 hours**.
+goes by universal time.
 
 ## Priorities
+
+A priority gives a name to an allowance. Its line may stand anywhere in any calendar file:
 
     priority normal 8h
     priority urgent 4h on always
 
-These lines may stand anywhere in any calendar file. A name is one case-sensitive word that isn't a
-length or a lone `-`. If any priority is defined, the report has a Priority column, with `-` for a
-ticket that has none.
+A name is one case-sensitive word that isn't a length or a lone `-`. If any priority is defined, the
+report has a Priority column, with `-` for a ticket that has none.
 
 While a ticket's priority has `on`, its clock follows that calendar, and the Calendar column shows
 it. The clock goes back to the ticket's own calendar, from `open` or the latest `move`, when its
 priority no longer names one.
 
-When a promise changes, give it a new priority's name, such as `normal-2028`, and keep the old line.
-Editing a priority changes every ticket that ever had it, and can erase a missed deadline.
-
 ## Ticket histories
 
-These are CSV files. Rows can be in any order, except that a ticket's events with the same time have
-to be in the order in which they happened. So an export with the newest row first has to be
-reversed, with its header kept on top. Other columns are ignored.
+A ticket file is CSV with these six columns, and any others are ignored:
 
     ticket,time,event,calendar,allowance,reason
     T-9,2027-03-24T09:00Z,open,london,7h30m,
     T-9,2027-03-24T10:00Z,hold,,,customer
     T-9,2027-03-24T12:00Z,release,,,customer
-
-Write an export under another name, and rename it into place once it's finished. One that's still
-being written can pass for a whole file, and give a report with tickets missing.
 
 | Event | Fills in | Meaning |
 |-|-|-|
@@ -132,18 +165,21 @@ being written can pass for a whole file, and give a report with tickets missing.
 | `allow` | allowance | Replaces the ticket's priority and length. A plain length leaves it with no priority. |
 | `extend` | allowance | Adds a length, and never a priority. Extensions add up, and outlast any `allow`. |
 
-An `extend` with the same ticket, time and length as another is a mistake, in any file and however
-they're written, since it's probably one row that was read twice. The message names the row that was
-read later, and says where the other is. To give both, write one row with their sum.
+Rows can be in any order, except that a ticket's events with the same time have to be in the order
+in which they happened. In time order, a ticket's rows have to meet five conditions:
 
-A cell in one of these six columns has to stay on one line, so that stray quotes can't hide rows in
-it. Other columns may span lines, as notes do, and stray quotes there can't be told from a note. If
-one starts a cell in such a column and another ends a later one, the rows between are read as part
-of the note, and **are missing from the report with no warning**.
+1. They begin with their only opening.
+2. Resolutions and reopenings take turns, beginning with a resolution.
+3. No hold is for a reason that's still in force.
+4. Each release follows a hold for its reason, and is the first since the latest such hold.
+5. No two extensions have the same time and length, in any file and however they're written. That's
+   probably one row that was read twice, so the message names the row that was read later, and says
+   where the other is. To give both, write one row with their sum.
 
-A mistake of quoting is named by the line on which its row, or the header, begins. If it only shows
-further down, the message mentions that line too. But a quote that ends a line of the last column's
-note ends the row, so if the note goes on, its next line is the one that's named.
+A cell in one of the six columns has to stay on one line, so that stray quotes can't hide rows in
+it. A mistake of quoting is named by the line on which its row, or the header, begins. If it only
+shows further down, the message mentions that line too. But a quote that ends a line of the last
+column's note ends the row, so if the note goes on, its next line is the one that's named.
 
 ## An escalation
 
@@ -155,12 +191,12 @@ runs round the clock, so it's due at 13:00. An hour after that, the customer agr
     T-6,2027-03-20T10:00Z,allow,,urgent,
     T-6,2027-03-20T14:00Z,extend,,2h,
 
-The extension moves the deadline, but doesn't hide that one was missed:
+This command reports on it half an hour later:
 
     tmp/ticket-timer -c examples/calendars.txt -c examples/priorities.txt \
       examples/escalation.csv --at 2027-03-20T14:30Z
 
-prints
+The extension has moved the deadline, but doesn't hide that one was missed:
 
     Ticket  Calendar  Priority     Used     Left  Late     Deadline              Clock
     T-6     always    urgent    5:30:00  0:30:00  earlier  2027-03-20 15:00:00Z  running
@@ -169,75 +205,49 @@ prints
 
 ## What's proved, and what's tested
 
+The working out is proved, while reading the files and printing the report are mostly just tested.
 The proofs assume that Stet's own libraries keep their claims, and that memory doesn't run out.
 
-Proved, for any bytes in the files:
+These are proved:
 
-- The program never crashes. Once the files are loaded, it always finishes making a report or
-  finding a mistake.
-- A file that isn't UTF-8 is refused, with the first line that isn't.
-- No event is read from a row with a line break (LF or CR LF) in one of its six used cells.
+- **No file crashes the program.** Once the files are loaded, it always reaches a report or a
+  mistake. A file that isn't UTF-8 is refused, with its first such line. No event is read from a row
+  that has an LF or CR LF in one of its six used cells.
+- **A ticket's rows, once read, are accepted exactly when they meet the five conditions,** or else
+  the earliest that doesn't is named. They become its events in time order, to the whole second,
+  with none lost or repeated. In a tie, an opening is first and the rest keep their order.
+- **The time used is exactly the seconds** in which the ticket was unresolved, had no hold, and was
+  on a calendar that was open by its hours, real weekday, holidays and offset. That's its priority's
+  calendar if there is one, and otherwise its own. A hold lasts until its release or a resolution.
+- **No event changes the time used before it,** or any cell of its ticket's row for an earlier
+  second.
+- **The deadline is the first moment at which the allowance is used up,** which is the length from
+  the `open` or latest `allow`, plus the extensions so far. A late ticket's is in the past. One
+  that's ahead comes true if nothing more happens, and during a hold it counts from the named
+  moment.
+- **The full table has one row for each opened ticket.** Its Ticket, Calendar, Priority, Used, Left
+  and Late are just as described above, and `LATE` and `earlier` are counted correctly. Given the
+  same files, a ticket that was `LATE` is `LATE` or `earlier` at every later moment.
+- **`--due-within` lists just the opened tickets that have ever been late, or are unresolved and due
+  in the window.** Each appears once, in the order described above, with its full table's cells.
+- **The calendars that are checked for running out** are just those that an unresolved ticket
+  follows at the named moment.
 
-Proved, for each ticket's rows once they've been read:
+These are only tested:
 
-- They're put in time order, with none lost or repeated. Among rows with the same time, an opening
-  is first, and the others keep the order in which they were read.
-- They're accepted exactly when they begin with their only opening, resolutions and reopenings take
-  turns, no hold is for a reason that's still in force, each release is the first since its reason
-  was last held, and no two extensions have the same time and length. Otherwise the mistake names
-  the earliest row that doesn't fit.
-- The ticket has just the opening and the events that those rows give, with any fraction of a second
-  dropped from their times.
+- **Reading the files is tested.** That covers calendars, priorities, cells and names, their
+  mistakes and line numbers, and gathering each ticket's rows. It also covers unusual line breaks,
+  any break in a heading or a blank row, and which other row a repeated extension's message names.
+- **Printing the report is tested.** That covers the Deadline and Clock cells, how lengths are
+  written, which columns appear, the layout and the full report's order. It also covers the last
+  line's labels and other counts, and the warning's years and text.
+- **The command itself is tested.** That covers its options, its exit codes, and passing the files,
+  the moment and any window to the proved code.
 
-Proved, for every calendar and history once they've been read:
+The tests compare the whole path from files to report with a slow model, on up to six generated
+tickets whose rows are shuffled over three files. Its calendars keep to half hours. Each report is
+tried in full, and with windows that end at each deadline ahead and a second before it. A script
+runs 100,000 tickets, and one ticket with 100,000 changes of allowance, each in under a second.
 
-- The time used is exactly the number of seconds in which the ticket was unresolved, had no hold,
-  and was on a calendar that was open, by its hours, holidays and offset at that second. So
-  overlapping holds are excluded once. The calendar is that of its priority at that second, if that
-  names one, and otherwise its own. The weekly hours fall on the real days of the week.
-- A hold that was placed before a resolution never stops the clock after it. If no hold is in force
-  at any of a ticket's resolutions, each of its holds lasts until its release.
-- No move, change of priority or allowance, or other event changes the time used before it.
-- Events after the named second change no cell of the ticket's row.
-- Time used and time left add up to the allowance: the length from the ticket's `open` or latest
-  `allow`, plus its extensions so far. A ticket is late exactly when the time used exceeds that.
-- The deadline is the first moment at which the allowance is used up, so a late ticket's is in the
-  past. One that's still ahead comes true if nothing more happens to the ticket. During a hold, it's
-  when the time left would run out, counting from the named moment.
-- The full table has one row for each ticket that has been opened by the named moment, with the
-  right Ticket, Calendar, Priority, Used and Left. Priority is `-` only if the ticket has none.
-- A row says `LATE` exactly when its ticket is late, and `earlier` exactly when it isn't, but was at
-  some earlier second. Both kinds are counted correctly.
-- Once a ticket's row says `LATE`, it says `LATE` or `earlier` for every later moment, **given the
-  same files**. The program remembers nothing between runs, so editing a priority or a calendar, or
-  adding a backdated row, can erase a missed deadline.
-- `--due-within` lists just the opened tickets that have ever been late, and those that are
-  unresolved and due by the window's end. Each is listed once, with the same cells as in the full
-  table. Unresolved tickets come first, each group is in order of deadline, and ties keep their
-  order.
-- The calendars that are checked for having run out are just those that an unresolved ticket follows
-  at the named moment.
-
-Only tested:
-
-- Reading calendars, priorities and a row's cells, finding what a name stands for, and refusing
-  mistakes in any of those with the right line number.
-- That the message for a repeated extension says where the other one is.
-- Refusing the other line breaks that could hide a row: one in a used column's heading or a blank
-  row, and unusual ones, such as a lone CR.
-- Gathering each ticket's rows from the files, and listing tickets in the order of their first rows.
-  An `allow` or `extend` after the named second doesn't count as a first row.
-- That the Deadline cell shows the deadline that was worked out, in the right local time, and that
-  the Clock cell says the right thing.
-- Printing the table and the last line: how lengths are written, which columns appear, their layout,
-  and that each count has the right label.
-- Finding a calendar's last year, comparing it with the named moment's, and printing the warning.
-- Counting the tickets that are not shown, or not yet opened.
-- The command line, the exit codes, and passing the files, the named moment and any window to the
-  proved code. That includes giving the full table when there's no `--due-within`.
-
-The whole path from files to report is compared with a slow model. It gets up to six tickets, whose
-rows are shuffled over three files, at odd seconds and in any offset. They have priorities, cuts and
-extensions. Its calendars keep to half hours. Each report is tried in full, and with windows that
-end at each deadline ahead and a second before it. A script runs 100,000 tickets, with and without a
-window, and one ticket with 100,000 changes of allowance, each of which takes under a second.
+To run the proofs, use `stet prove`, and for the tests, `stet test --scripts`. The tests of the
+whole command are in src/rules/, by subject, and NOTES.md has the finer rules.
